@@ -1,0 +1,13 @@
+# Notes
+
+## Open questions
+- **What does "exactly" mean if the equality test calls different values equal,** as one that ignores case does? We take the test at its word: a lookup may give any value that it calls equal to the cell's. For exact answers, pass an exact test.
+- **Is a cell that's given twice with equal values a conflict?** We accept it, since it has only one meaning, and use the first. So if the two values are equal by the test but can be told apart, their order may decide which of them is stored. That's the only way in which the order of the cells can show in a packed table.
+
+## Rules that must always hold
+1. Looking up a cell gives what my table held there, blanks included, and never another row's entry.
+2. A lookup takes constant time and never crashes. Outside the table it gives nothing, and not a default.
+3. The same table packs into the same arrays, whatever order I give its cells in.
+4. A cell that's outside the table, or that has two different values, is reported and never silently dropped. A table with neither is packed.
+5. A row's commonest value takes no slots, and its other entries go into the gaps that other rows leave.
+6. Arrays that I saved or embedded answer as the table that I packed did.
