@@ -1,5 +1,8 @@
 // The packed form of a table, and how to look a cell up in it.
 
+import bytes { Bytes }
+import json { Json }
+
 // The owner of a slot that no row uses.
 pub const no_owner: i32 = -1
 
@@ -19,6 +22,9 @@ pub data Table<T: Owned> {
   owners: List<i32>,
   values: List<T>,
 } where offsets.size == defaults.size and owners.size == values.size
+
+pub Table<T: Owned + Json> is Json
+pub Table<T: Owned + Bytes<For>> is Bytes
 
 pub fn Table.rows(self) -> Size { @defaults.size }
 

@@ -25,3 +25,28 @@ test "there's nothing outside the table" {
   expect sample().get(each(Int.min_value(), -1, 3, 1 << 32, Int.max_value()), 1) is none
   expect sample().get(1, each(Int.min_value(), -1, 4, Int.max_value())) is none
 }
+
+test "a table reads back from JSON and from bytes" (saved: Table<Text>) {
+  expect json.try_decode<Table<Text>>(json.encode(saved)) == saved
+  expect bytes.try_decode<Table<Text>>(bytes.encode(saved)) == saved
+}
+
+test "its JSON is just the arrays" {
+  expect json.encode(sample())
+    == `{"columns":4,"defaults":[".","x","."],"offsets":[-1,1,0],"owners":[0,1,0,-1],`
+      + `"values":["a","c","b","unused"]}`
+}
+
+test "saved arrays that would crash a lookup are refused" {
+  sound = `{"columns":2,"defaults":[7],"offsets":[0],"owners":[0],"values":[8]}`
+  expect json.try_decode<Table<Int>>(sound) is not none
+
+  (part, damaged) = each(
+    (`"offsets":[0]`, `"offsets":[]`),
+    (`"offsets":[0]`, `"offsets":[9223372036854775807]`),
+    (`"values":[8]`, `"values":[]`),
+    (`"columns":2`, `"columns":-1`),
+  )
+
+  expect json.try_decode<Table<Int>>(sound.replace(part, damaged)) is none
+}
