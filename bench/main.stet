@@ -1,0 +1,51 @@
+// Times packing and lookups on large random tables, and checks the answers.
+
+import random
+import sparsetable { Cell, pack }
+
+// In each row, up to `most_filled` cells are picked at random and given one of `kinds` values.
+type Shape { name: Text, rows: Int, columns: Int, most_filled: Int, kinds: Int }
+
+const shapes: List<Shape> = [
+  Shape { name: "parser", rows: 7_000, columns: 550, most_filled: 60, kinds: 7_000 },
+  Shape { name: "tall", rows: 100_000, columns: 1_000, most_filled: 20, kinds: 100 },
+  Shape { name: "wide", rows: 2_000, columns: 1_000_000, most_filled: 1_000, kinds: 100 },
+  Shape { name: "dense", rows: 1_000, columns: 1_000, most_filled: 4_000, kinds: 1_000_000 },
+  Shape { name: "thin", rows: 1_000_000, columns: 8, most_filled: 3, kinds: 100 },
+]
+
+fn random_cells(shape: Shape) -> List<Cell<Int>> {
+  var rng = random.new(1), cells = List<Cell<Int>>()
+  for row in 0..shape.rows {
+    picked = Set.of(List.filled_by(rng.below(shape.most_filled + 1), _ => rng.below(shape.columns)))
+    for column in picked {
+      cells.push(Cell { row, column, value: 1 + rng.below(shape.kinds) })
+    }
+  }
+
+  rng.shuffle(edit cells)
+  cells
+}
+
+fn measure(shape: Shape) {
+  cells = random_cells(shape)
+  started = Clock.monotonic()
+  packed = pack(shape.rows, shape.columns, cells, 0, (a, b) => a == b)
+  was_packed = Clock.monotonic()
+  for cell in cells {
+    if packed.get(cell.row, cell.column) != cell.value { panic("a lookup was wrong") }
+  }
+
+  lookup_ns = (Clock.monotonic() - was_packed).micros() * 1_000 / cells.size
+  used = packed.owners.count(owner => owner != sparsetable.no_owner)
+  Console.print(
+    "{shape.name}: {shape.rows} x {shape.columns}, {cells.size} cells, "
+      + "{packed.values.size} slots ({used * 100 / packed.values.size}% used), "
+      + "packed in {(was_packed - started).ms()} ms, {lookup_ns} ns a lookup"
+  )
+  _ = Stdout.flush()
+}
+
+fn main() {
+  for shape in shapes { measure(shape) }
+}
