@@ -1,4 +1,6 @@
-// Finds where a row fits in the shared array, by trying 64 positions at once.
+// Finds where a row fits in the shared array, by trying a block of positions at once.
+
+const block_words = 16
 
 // Has a bit for each slot, which is set if it's taken. All the slots after those are vacant.
 pub type Vacancies {
@@ -9,40 +11,43 @@ pub type Vacancies {
 pub fn Vacancies.new() -> Vacancies { Vacancies {} }
 
 pub fn Vacancies.occupy(edit self, slot: Size) {
-  @words.grow_to(slot / 64 + 1, 0)
+  // The spare words let the search read a whole block that starts at any taken slot.
+  @words.grow_to(slot / 64 + 1 + block_words, 0)
   @words[slot / 64] |= u64(1) << (slot % 64)
-  while @words.get(@full_words) == u64.max_value() { @full_words += 1 }
+  while @words[@full_words] == u64.max_value() { @full_words += 1 }
 }
 
 // A row's shape is the distance of each of its entries from its first. This returns the lowest slot
 // for the first entry that leaves them all in vacant slots.
 pub fn Vacancies.first_fit(self, shape: [Size]) -> Size {
-  var start = @full_words * 64
+  first_fit_from(@words, shape, @full_words)
+}
+
+simd fn first_fit_from(words: [u64], shape: [Size], first_word: Size) -> Size {
+  var block = first_word
   loop {
-    blocked = @blocked_starts(shape, start)
-    if blocked != u64.max_value() { return start + (~blocked).trailing_zeros() }
-    start += 64
+    // Bit n of these words is set once the shape is known not to fit at slot `block * 64 + n`.
+    var blocked = [u64(0); block_words]
+    for distance in shape {
+      at = block + distance / 64
+      if at + block_words >= words.size { continue }
+      taken = words[at..at + block_words + 1]
+      shift = distance % 64
+
+      var all_blocked = u64.max_value()
+      for k in 0..block_words {
+        // The next word is shifted in two steps, since one shift can't be by 64.
+        blocked[k] |= (taken[k] >> shift) | ((taken[k + 1] <<% 1) <<% (63 - shift))
+        all_blocked &= blocked[k]
+      }
+
+      if all_blocked == u64.max_value() { break }
+    }
+
+    for k in 0..block_words {
+      if blocked[k] != u64.max_value() { return (block + k) * 64 + (~blocked[k]).trailing_zeros() }
+    }
+
+    block += block_words
   }
-}
-
-// Bit n of the result is set if the shape doesn't fit at `start + n`.
-fn Vacancies.blocked_starts(self, shape: [Size], start: Size) -> u64 {
-  var blocked: u64 = 0
-  for distance in shape {
-    blocked |= @taken_from(start + distance)
-    if blocked == u64.max_value() { break }
-  }
-
-  blocked
-}
-
-// Bit n of the result is set if `slot + n` is taken.
-fn Vacancies.taken_from(self, slot: Size) -> u64 {
-  low = @word(slot / 64) >> (slot % 64)
-  high = (@word(slot / 64 + 1) <<% 1) <<% (63 - slot % 64)  // One shift can't be by 64.
-  low | high
-}
-
-fn Vacancies.word(self, index: Size) -> u64 {
-  if index < @words.size { @words[index] } else { 0 }
 }

@@ -1,3 +1,5 @@
+import random
+
 test "a shape goes in the first gap that fits it, even across words" {
   var vacancies = Vacancies.new()
   expect vacancies.first_fit([0, 500]) == 0
@@ -13,10 +15,25 @@ test "a shape goes in the first gap that fits it, even across words" {
   expect vacancies.first_fit([0, 2]) == 200
 }
 
-test "it agrees with trying one slot at a time" (taken_up_to: u8, gaps: List<u8>, rest: List<u8>) {
-  var vacancies = Vacancies.new(), taken = Set<Int>()
-  for slot in 0..taken_up_to {
-    if not gaps.has(u8(slot)) {
+test "a lone gap is found wherever it is in a block" {
+  gap = each(0, 1, 1_022, 1_023, 1_024, 2_047, 2_048, 2_990)
+  var vacancies = Vacancies.new()
+  for slot in 0..3_000 {
+    if slot != gap and slot != gap + 3 { vacancies.occupy(slot) }
+  }
+
+  expect vacancies.first_fit([0, 3]) == gap
+  expect vacancies.first_fit([0, 3, 4]) == 3_000
+}
+
+// Up to a few blocks.
+type Extent = Int where 0 <= it <= 4_000
+
+test "it agrees with trying one slot at a time" (size: Extent, rest: List<Extent>, seed: u32) {
+  var rng = random.new(seed), vacancies = Vacancies.new(), taken = Set<Int>()
+  gap_rarity = 2 << rng.below(10)
+  for slot in 0..size {
+    if rng.below(gap_rarity) != 0 {
       vacancies.occupy(slot)
       taken.add(slot)
     }

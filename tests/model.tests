@@ -78,11 +78,8 @@ test "every table of two rows, four columns and three values" {
   }
 }
 
-type RowCount = Int where 0 <= it <= 24
-type ColumnCount = Int where 0 <= it <= 150
-
-test "random tables" (rows: RowCount, columns: ColumnCount, seed: u32) {
-  var rng = random.new(seed)
+// Each row has its own background value and density.
+fn random_grid(rows: Size, columns: Size, edit rng: random.Rng) -> Grid {
   var grid = Grid { columns, rows: [] }
   for _ in 0..rows {
     background = rng.below(2)
@@ -92,7 +89,20 @@ test "random tables" (rows: RowCount, columns: ColumnCount, seed: u32) {
     }))
   }
 
-  check(grid, edit rng)
+  grid
+}
+
+type RowCount = Int where 0 <= it <= 24
+type ColumnCount = Int where 0 <= it <= 150
+
+test "random tables" (rows: RowCount, columns: ColumnCount, seed: u32) {
+  var rng = random.new(seed)
+  check(random_grid(rows, columns, edit rng), edit rng)
+}
+
+test "a table that fills thousands of slots" {
+  var rng = random.new(each(1, 2))
+  check(random_grid(400, 70, edit rng), edit rng)
 }
 
 type Small = Int where -1 <= it <= 4
