@@ -6,6 +6,9 @@ const block_words = 16
 pub type Vacancies {
   words: List<u64> = [],
   full_words: Size = 0,  // This many words at the start have no vacant slot.
+
+  // Where each shape last fitted. A slot is never freed, so it can't fit any earlier next time.
+  last_fits: Map<List<Size>, Size> = Map(),
 }
 
 pub fn Vacancies.new() -> Vacancies { Vacancies {} }
@@ -19,8 +22,10 @@ pub fn Vacancies.occupy(edit self, slot: Size) {
 
 // A row's shape is the distance of each of its entries from its first. This returns the lowest slot
 // for the first entry that leaves them all in vacant slots.
-pub fn Vacancies.first_fit(self, shape: [Size]) -> Size {
-  first_fit_from(@words, shape, @full_words)
+pub fn Vacancies.first_fit(edit self, shape: [Size]) -> Size {
+  edit last_fit = @last_fits.get_or_insert(shape, 0)
+  last_fit = first_fit_from(@words, shape, max(@full_words, last_fit / 64))
+  last_fit
 }
 
 simd fn first_fit_from(words: [u64], shape: [Size], first_word: Size) -> Size {

@@ -26,6 +26,18 @@ test "a lone gap is found wherever it is in a block" {
   expect vacancies.first_fit([0, 3, 4]) == 3_000
 }
 
+test "a shape that was seen before still gets the first gap" {
+  var vacancies = Vacancies.new()
+  for round in 0..1_000 {
+    // Each leaves a gap behind it that's too small for the next.
+    expect vacancies.first_fit([0, 1, 3]) == round * 4
+    for distance in [0, 1, 3] { vacancies.occupy(round * 4 + distance) }
+  }
+
+  expect vacancies.first_fit([0, 4]) == 2
+  expect vacancies.first_fit([0, 4]) == 2
+}
+
 // Up to a few blocks.
 type Extent = Int where 0 <= it <= 4_000
 
