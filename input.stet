@@ -69,3 +69,7 @@ fn in_order<T: Owned + Copy>(
 
   kept
 }
+
+pub spec fn has_column<T: Owned>(entries: [Entry<T>], column: Int) -> Bool {
+  any entry in entries { entry.column == column }
+}

@@ -38,5 +38,5 @@ pub fn pack<T: Owned + Copy>(
     reduced.push(defaults.with_default(filled, columns, blank, equal))
   }
 
-  placement.place_rows(reduced, columns, blank)
+  placement.lay_out(reduced, placement.choose_offsets(reduced), columns, blank)
 }
