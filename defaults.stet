@@ -1,6 +1,6 @@
 // Chooses a row's default, and finds the entries that have to be stored beside it.
 
-import ./input { Entry }
+import ./input { Entry, has_column, has_value, is_ordered, stands_for }
 
 // A row holds its default in every column that has no entry. The entries go from left to right.
 pub data Row<T: Owned> { default: T, entries: List<Entry<T>> }
@@ -12,6 +12,12 @@ pub fn with_default<T: Owned + Copy>(
   blank: T,
   equal: pure fn(T, T) -> Bool,
 ) -> Row<T> {
+  proved require is_ordered(filled), every entry in filled { entry.column < columns }
+  claim every entry in old filled { result.has_cell(entry.column, entry.value, equal) }
+  claim every column in 0..columns {
+    has_column(old filled, column) or result.has_cell(column, blank, equal)
+  }
+
   // A cell that's filled with the blank has to pack like one that was left out.
   filled.retain(entry => not equal(entry.value, blank))
 
@@ -19,12 +25,34 @@ pub fn with_default<T: Owned + Copy>(
     else return Row { default: blank, entries: filled }
 
   // The blanks now need entries too. Over half of the row is filled, so it's cheap to write it out.
-  default = copy filled[winner].value
+  all_but(written_out(filled, columns, blank), filled[winner].value, equal)
+}
+
+fn written_out<T: Owned + Copy>(filled: [Entry<T>], columns: Size, blank: T) -> List<T> {
+  proved require is_ordered(filled), every entry in filled { entry.column < columns }
+  claim result.size == columns
+  claim every entry in filled { identical(result[entry.column], entry.value) }
+  claim every column in 0..columns {
+    has_column(filled, column) or identical(result[column], blank)
+  }
+
   var cells = List.filled(columns, blank)
-  for entry in take filled { cells[entry.column] = entry.value }
+  for entry in filled { cells[entry.column] = entry.value }
+  cells
+}
+
+// Returns a row that has an entry for each cell that isn't equal to the default.
+fn all_but<T: Owned + Copy>(cells: [T], default: T, equal: pure fn(T, T) -> Bool) -> Row<T> {
+  claim every column, value in cells { result.has_cell(column, value, equal) }
 
   var entries = List<Entry<T>>()
-  for column, value in take cells {
+  for column, value in cells {
+    invariant every entry in entries {
+      entry.column < column and identical(entry.value, cells[entry.column])
+    }
+
+    invariant every done in 0..column { has_column(entries, done) or equal(cells[done], default) }
+
     if not equal(value, default) { entries.push(Entry { column, value }) }
   }
 
@@ -54,4 +82,13 @@ fn commonest<T: Owned>(entries: [Entry<T>], to_beat: Int, equal: pure fn(T, T) -
   }
 
   winner
+}
+
+// Whether what the row holds in this column stands for the value.
+pub spec fn Row.has_cell(self, column: Int, value: T, equal: pure fn(T, T) -> Bool) -> Bool {
+  if has_column(@entries, column) {
+    has_value(@entries, column, value, equal)
+  } else {
+    stands_for(@default, value, equal)
+  }
 }

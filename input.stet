@@ -32,10 +32,41 @@ pub fn into_rows<T: Owned + Copy>(
   cells: [Cell<T>],
   equal: pure fn(T, T) -> Bool,
 ) -> List<List<Entry<T>>> fails PackError {
+  claim if succeeds {
+    result.size == rows and 0 <= rows <= max_rows and 0 <= columns <= 1 << 56
+  }
+
+  claim if succeeds {
+    every cell in cells {
+      cell.is_inside(rows, columns) and has_value(result[cell.row], cell.column, cell.value, equal)
+    }
+  }
+
+  claim if succeeds {
+    every row, entries in result {
+      is_ordered(entries) and every entry in entries {
+        entry.column < columns and is_filled(cells, row, entry.column)
+      }
+    }
+  }
+
   if not (0 <= rows <= max_rows and 0 <= columns <= 1 << 56) { fail :bad_dimensions }
 
   var given = List.filled(rows, List<Entry<T>>())
-  for cell in cells {
+  for at, cell in cells {
+    invariant given.size == rows
+    invariant every done in cells[..at] {
+      done.is_inside(rows, columns) and any entry in given[done.row] {
+        entry.column == done.column and identical(entry.value, done.value)
+      }
+    }
+
+    invariant every row, entries in given {
+      every entry in entries {
+        entry.column < columns and is_filled(cells, row, entry.column)
+      }
+    }
+
     if not (0 <= cell.row < rows and 0 <= cell.column < columns) {
       fail :outside(Position { row: cell.row, column: cell.column })
     }
@@ -44,7 +75,21 @@ pub fn into_rows<T: Owned + Copy>(
   }
 
   var ordered = List<List<Entry<T>>>()
-  for row, entries in take given { ordered.push(in_order(row, entries, equal)) }
+  spec unordered = given
+  for row, entries in take given {
+    invariant ordered.size == row
+    invariant every done in 0..row { is_ordered(ordered[done]) }
+    invariant every done in 0..row {
+      every entry in unordered[done] { has_value(ordered[done], entry.column, entry.value, equal) }
+    }
+
+    invariant every done in 0..row {
+      every entry in ordered[done] { has_column(unordered[done], entry.column) }
+    }
+
+    ordered.push(in_order(row, entries, equal))
+  }
+
   ordered
 }
 
@@ -54,10 +99,24 @@ fn in_order<T: Owned + Copy>(
   take entries: List<Entry<T>>,
   equal: pure fn(T, T) -> Bool,
 ) -> List<Entry<T>> fails PackError {
+  claim if succeeds { is_ordered(result) }
+  claim if succeeds {
+    every entry in old entries { has_value(result, entry.column, entry.value, equal) }
+  }
+
+  claim if succeeds {
+    every entry in result { has_column(old entries, entry.column) }
+  }
+
   entries.sort_by_int(entry => entry.column)
 
   var kept = List<Entry<T>>()
-  for entry in take entries {
+  spec sorted = entries
+  for at, entry in take entries {
+    invariant is_ordered(kept)
+    invariant every done in sorted[..at] { has_value(kept, done.column, done.value, equal) }
+    invariant every each in kept { has_column(sorted[..at], each.column) }
+
     if kept.last() is some(previous) and previous.column == entry.column {
       if not equal(previous.value, entry.value) {
         fail :conflict(Position { row, column: entry.column })
@@ -72,4 +131,36 @@ fn in_order<T: Owned + Copy>(
 
 pub spec fn has_column<T: Owned>(entries: [Entry<T>], column: Int) -> Bool {
   any entry in entries { entry.column == column }
+}
+
+// Whether the entries go from left to right, with at most one in each column.
+pub spec fn is_ordered<T: Owned>(entries: [Entry<T>]) -> Bool {
+  every j in 0..entries.size {
+    every i in 0..j { entries[i].column < entries[j].column }
+  }
+}
+
+// Whether a lookup may give `found` for a cell that holds `value`.
+pub spec fn stands_for<T: Owned>(found: T, value: T, equal: pure fn(T, T) -> Bool) -> Bool {
+  identical(found, value) or equal(value, found)
+}
+
+// Whether there's an entry in this column that stands for the value.
+pub spec fn has_value<T: Owned>(
+  entries: [Entry<T>],
+  column: Int,
+  value: T,
+  equal: pure fn(T, T) -> Bool,
+) -> Bool {
+  any entry in entries {
+    entry.column == column and stands_for(entry.value, value, equal)
+  }
+}
+
+pub spec fn Cell.is_inside(self, rows: Int, columns: Int) -> Bool {
+  0 <= @row < rows and 0 <= @column < columns
+}
+
+pub spec fn is_filled<T: Owned>(cells: [Cell<T>], row: Int, column: Int) -> Bool {
+  any cell in cells { cell.row == row and cell.column == column }
 }

@@ -6,7 +6,7 @@
 pub module
 
 import ./defaults { Row }
-import ./input
+import ./input { has_column, is_filled, stands_for }
 import ./packed
 import ./placement
 
@@ -31,10 +31,40 @@ pub fn pack<T: Owned + Copy>(
   blank: T,
   equal: pure fn(T, T) -> Bool,
 ) -> Table<T> fails PackError {
+  claim if succeeds { result.rows() == rows and result.columns == columns }
+
+  // Each filled cell reads back, and each of the others reads as the blank.
+  claim if succeeds {
+    every cell in cells {
+      result.get(cell.row, cell.column) is some(found) and stands_for(found, cell.value, equal)
+    }
+  }
+
+  claim if succeeds {
+    every row in 0..rows {
+      every column in 0..columns {
+        is_filled(cells, row, column)
+          or (result.get(row, column) is some(found) and stands_for(found, blank, equal))
+      }
+    }
+  }
+
   filled_rows = input.into_rows(rows, columns, cells, equal)
 
   var reduced = List<Row<T>>()
-  for filled in take filled_rows {
+  spec given = filled_rows
+  for row, filled in take filled_rows {
+    invariant reduced.size == row
+    invariant every done in 0..row {
+      every entry in given[done] { reduced[done].has_cell(entry.column, entry.value, equal) }
+    }
+
+    invariant every done in 0..row {
+      every column in 0..columns {
+        has_column(given[done], column) or reduced[done].has_cell(column, blank, equal)
+      }
+    }
+
     reduced.push(defaults.with_default(filled, columns, blank, equal))
   }
 
