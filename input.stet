@@ -32,9 +32,10 @@ pub fn into_rows<T: Owned + Copy>(
   cells: [Cell<T>],
   equal: pure fn(T, T) -> Bool,
 ) -> List<List<Entry<T>>> fails PackError {
-  claim if succeeds {
-    result.size == rows and 0 <= rows <= max_rows and 0 <= columns <= 1 << 56
-  }
+  claim (fails :bad_dimensions) == not are_dimensions(rows, columns)
+  claim if fails :outside(at) { has_stray(cells, at, rows, columns) }
+  claim if fails :conflict(at) { has_conflict(cells, at, equal) }
+  claim if succeeds { result.size == rows }
 
   claim if succeeds {
     every cell in cells {
@@ -63,7 +64,9 @@ pub fn into_rows<T: Owned + Copy>(
 
     invariant every row, entries in given {
       every entry in entries {
-        entry.column < columns and is_filled(cells, row, entry.column)
+        entry.column < columns and any source in cells {
+          source.is_at(row, entry.column) and identical(source.value, entry.value)
+        }
       }
     }
 
@@ -99,6 +102,15 @@ fn in_order<T: Owned + Copy>(
   take entries: List<Entry<T>>,
   equal: pure fn(T, T) -> Bool,
 ) -> List<Entry<T>> fails PackError {
+  claim fails :conflict(_) or succeeds
+  claim if fails :conflict(at) {
+    at.row == row and any a in old entries {
+      any b in old entries {
+        a.column == at.column and b.column == at.column and not equal(a.value, b.value)
+      }
+    }
+  }
+
   claim if succeeds { is_ordered(result) }
   claim if succeeds {
     every entry in old entries { has_value(result, entry.column, entry.value, equal) }
@@ -115,7 +127,9 @@ fn in_order<T: Owned + Copy>(
   for at, entry in take entries {
     invariant is_ordered(kept)
     invariant every done in sorted[..at] { has_value(kept, done.column, done.value, equal) }
-    invariant every each in kept { has_column(sorted[..at], each.column) }
+    invariant every each in kept {
+      any done in sorted[..at] { identical(done, each) }
+    }
 
     if kept.last() is some(previous) and previous.column == entry.column {
       if not equal(previous.value, entry.value) {
@@ -128,6 +142,8 @@ fn in_order<T: Owned + Copy>(
 
   kept
 }
+
+// The package's claims are written in these terms.
 
 pub spec fn has_column<T: Owned>(entries: [Entry<T>], column: Int) -> Bool {
   any entry in entries { entry.column == column }
@@ -161,6 +177,32 @@ pub spec fn Cell.is_inside(self, rows: Int, columns: Int) -> Bool {
   0 <= @row < rows and 0 <= @column < columns
 }
 
+pub spec fn Cell.is_at(self, row: Int, column: Int) -> Bool { @row == row and @column == column }
+
 pub spec fn is_filled<T: Owned>(cells: [Cell<T>], row: Int, column: Int) -> Bool {
-  any cell in cells { cell.row == row and cell.column == column }
+  any cell in cells { cell.is_at(row, column) }
+}
+
+pub spec fn are_dimensions(rows: Int, columns: Int) -> Bool {
+  0 <= rows <= 1 << 31 and 0 <= columns <= 1 << 56
+}
+
+// Whether one of the cells is at this position, and that's outside the table.
+pub spec fn has_stray<T: Owned>(cells: [Cell<T>], at: Position, rows: Int, columns: Int) -> Bool {
+  any cell in cells {
+    cell.is_at(at.row, at.column) and not cell.is_inside(rows, columns)
+  }
+}
+
+// Whether two of the cells give this position values that aren't equal.
+pub spec fn has_conflict<T: Owned>(
+  cells: [Cell<T>],
+  at: Position,
+  equal: pure fn(T, T) -> Bool,
+) -> Bool {
+  any a in cells {
+    any b in cells {
+      a.is_at(at.row, at.column) and b.is_at(at.row, at.column) and not equal(a.value, b.value)
+    }
+  }
 }

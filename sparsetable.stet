@@ -6,7 +6,7 @@
 pub module
 
 import ./defaults { Row }
-import ./input { has_column, is_filled, stands_for }
+import ./input { are_dimensions, has_column, has_conflict, has_stray, is_filled, stands_for }
 import ./packed
 import ./placement
 
@@ -48,6 +48,20 @@ pub fn pack<T: Owned + Copy>(
       }
     }
   }
+
+  // No conflict is settled silently.
+  claim if succeeds {
+    every a in cells {
+      every b in cells {
+        if b.is_at(a.row, a.column) { stands_for(a.value, b.value, equal) }
+      }
+    }
+  }
+
+  // It only fails for a fault that's really there.
+  claim (fails :bad_dimensions) == not are_dimensions(rows, columns)
+  claim if fails :outside(at) { has_stray(cells, at, rows, columns) }
+  claim if fails :conflict(at) { has_conflict(cells, at, equal) }
 
   filled_rows = input.into_rows(rows, columns, cells, equal)
 
