@@ -63,10 +63,14 @@ fn all_but<T: Owned + Copy>(cells: [T], default: T, equal: pure fn(T, T) -> Bool
 type Tally { first: Size, count: Int }
 
 // Returns the position of the first entry with the commonest value, if that occurs more than
-// `to_beat` times. Values can't be hashed or sorted, so each is compared with each distinct one.
+// `to_beat` times.
 fn commonest<T: Owned>(entries: [Entry<T>], to_beat: Int, equal: pure fn(T, T) -> Bool) -> Size? {
   if entries.size <= to_beat { return none }
+  if majority(entries, equal) is some(tally) {
+    return if tally.count > to_beat { tally.first } else { none }
+  }
 
+  // Values can't be hashed or sorted, so each is compared with each distinct one.
   var tallies = List<Tally>()
   for at, entry in entries {
     if tallies.find_where(tally => equal(entry.value, entries[tally.first].value)) is some(seen) {
@@ -82,6 +86,20 @@ fn commonest<T: Owned>(entries: [Entry<T>], to_beat: Int, equal: pure fn(T, T) -
   }
 
   winner
+}
+
+// Finds the value that over half of the entries have, if there is one, in linear time. This is
+// Boyer and Moore's vote, in which only such a value is sure to outlast all the others.
+fn majority<T: Owned>(entries: [Entry<T>], equal: pure fn(T, T) -> Bool) -> Tally? {
+  var leader = 0, lead = 0
+  for at, entry in entries {
+    if lead == 0 { leader = at }
+    lead += if equal(entry.value, entries[leader].value) { 1 } else { -1 }
+  }
+
+  first = try entries.find_where(entry => equal(entry.value, entries[leader].value))
+  count = entries.count(entry => equal(entry.value, entries[leader].value))
+  if count > entries.size / 2 { Tally { first, count } } else { none }
 }
 
 // Whether what the row holds in this column stands for the value.

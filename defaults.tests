@@ -36,3 +36,15 @@ test "blanks count together, whether they were given or left out" {
   expect split("aa. ") == (".", "aa__")
   expect split("aa..") == (".", "aa__")
 }
+
+test "a value that has most of the entries still has to beat the blanks" {
+  expect split("abbb   ") == (".", "abbb___")
+  expect split("abbb  ") == ("b", "a___..")
+}
+
+test "a long row that's mostly one value doesn't take quadratic time" {
+  // Comparing each value with each distinct one would take billions of steps.
+  filled = List.filled_by(500_000, column => Entry { column, value: min(column, 200_000) })
+  row = with_default(filled, 500_000, -1, (a, b) => a == b)
+  expect row.default == 200_000 and row.entries.size == 200_000
+}

@@ -3,8 +3,16 @@
 import random
 import sparsetable { Cell, pack }
 
-// In each row, up to `most_filled` cells are picked at random and given one of `kinds` values.
-type Shape { name: Text, rows: Int, columns: Int, most_filled: Int, kinds: Int }
+// In each row, up to `most_filled` cells are picked at random and given one of `kinds` values. If
+// there's a background, all the other cells are given that.
+type Shape {
+  name: Text,
+  rows: Int,
+  columns: Int,
+  most_filled: Int,
+  kinds: Int,
+  background: Int? = none,
+}
 
 const shapes: List<Shape> = [
   Shape { name: "parser", rows: 7_000, columns: 550, most_filled: 60, kinds: 7_000 },
@@ -12,6 +20,14 @@ const shapes: List<Shape> = [
   Shape { name: "wide", rows: 2_000, columns: 1_000_000, most_filled: 1_000, kinds: 100 },
   Shape { name: "dense", rows: 1_000, columns: 1_000, most_filled: 4_000, kinds: 1_000_000 },
   Shape { name: "thin", rows: 1_000_000, columns: 8, most_filled: 3, kinds: 100 },
+  Shape {
+    name: "painted",
+    rows: 10,
+    columns: 300_000,
+    most_filled: 60_000,
+    kinds: 1_000_000,
+    background: -1,
+  },
 ]
 
 fn random_cells(shape: Shape) -> List<Cell<Int>> {
@@ -20,6 +36,11 @@ fn random_cells(shape: Shape) -> List<Cell<Int>> {
     picked = Set.of(List.filled_by(rng.below(shape.most_filled + 1), _ => rng.below(shape.columns)))
     for column in picked {
       cells.push(Cell { row, column, value: 1 + rng.below(shape.kinds) })
+    }
+
+    value = shape.background else continue
+    for column in 0..shape.columns {
+      if not picked.has(column) { cells.push(Cell { row, column, value }) }
     }
   }
 
