@@ -30,12 +30,12 @@ pub fn Vacancies.first_fit(edit self, shape: [Size]) -> Size {
 
 simd fn first_fit_from(words: [u64], shape: [Size], first_word: Size) -> Size {
   var block = first_word
-  loop {
+  while block + block_words < words.size {
     // Bit n of these words is set once the shape is known not to fit at slot `block * 64 + n`.
     var blocked = [u64(0); block_words]
     for distance in shape {
       at = block + distance / 64
-      if at + block_words >= words.size { continue }
+      if at + block_words >= words.size { continue }  // Nothing is taken that far on.
       taken = words[at..at + block_words + 1]
       shift = distance % 64
 
@@ -55,4 +55,6 @@ simd fn first_fit_from(words: [u64], shape: [Size], first_word: Size) -> Size {
 
     block += block_words
   }
+
+  block * 64  // Only the spare words are left, so anything fits here.
 }
