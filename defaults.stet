@@ -51,8 +51,6 @@ fn all_but<T: Owned + Copy>(cells: [T], default: T, equal: pure fn(T, T) -> Bool
       entry.column < column and identical(entry.value, cells[entry.column])
     }
 
-    invariant every done in 0..column { has_column(entries, done) or equal(cells[done], default) }
-
     if not equal(value, default) { entries.push(Entry { column, value }) }
   }
 

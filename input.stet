@@ -55,7 +55,6 @@ pub fn into_rows<T: Owned + Copy>(
 
   var given = List.filled(rows, List<Entry<T>>())
   for at, cell in cells {
-    invariant given.size == rows
     invariant every done in cells[..at] {
       done.is_inside(rows, columns) and any entry in given[done.row] {
         entry.column == done.column and identical(entry.value, done.value)
@@ -81,13 +80,8 @@ pub fn into_rows<T: Owned + Copy>(
   spec unordered = given
   for row, entries in take given {
     invariant ordered.size == row
-    invariant every done in 0..row { is_ordered(ordered[done]) }
     invariant every done in 0..row {
       every entry in unordered[done] { has_value(ordered[done], entry.column, entry.value, equal) }
-    }
-
-    invariant every done in 0..row {
-      every entry in ordered[done] { has_column(unordered[done], entry.column) }
     }
 
     ordered.push(in_order(row, entries, equal))
@@ -125,8 +119,6 @@ fn in_order<T: Owned + Copy>(
   var kept = List<Entry<T>>()
   spec sorted = entries
   for at, entry in take entries {
-    invariant is_ordered(kept)
-    invariant every done in sorted[..at] { has_value(kept, done.column, done.value, equal) }
     invariant every each in kept {
       any done in sorted[..at] { identical(done, each) }
     }

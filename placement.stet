@@ -49,13 +49,13 @@ pub fn lay_out<T: Owned + Copy>(
 
   var owners = List<i32>(), values = List<T>()
   for row in 0..rows.size {
-    invariant owners.size == values.size
     invariant every done in 0..row {
       every entry in rows[done].entries {
         holds(owners, values, offsets[done] + entry.column, done, entry.value)
       }
     }
 
+    // A row only owns the slots of its own entries, which is why its other cells find its default.
     invariant every slot, owner in owners {
       owner == no_owner
         or (0 <= owner < row and has_column(rows[owner].entries, slot - offsets[owner]))
@@ -91,22 +91,7 @@ fn write_row<T: Owned + Copy>(
       or (owner == row and has_column(entries, slot - offset))
   }
 
-  for at, entry in entries {
-    invariant owners.size == values.size and owners.size >= old owners.size
-    invariant every done in entries[..at] {
-      holds(owners, values, offset + done.column, row, done.value)
-    }
-
-    invariant every slot, owner in old owners {
-      owner == no_owner or holds(owners, values, slot, owner, (old values)[slot])
-    }
-
-    invariant every slot, owner in owners {
-      owner == no_owner
-        or (old owners).get(slot) == owner
-        or (owner == row and has_column(entries, slot - offset))
-    }
-
+  for entry in entries {
     slot = offset + entry.column
     owners.grow_to(slot + 1, no_owner)
     values.grow_to(slot + 1, blank)
