@@ -11,3 +11,10 @@
 4. A cell that's outside the table, or that has two different values, is reported and never silently dropped. A table with neither is packed.
 5. A row's commonest value takes no slots, and its other entries go into the gaps that other rows leave.
 6. Arrays that I saved or embedded answer as the table that I packed did.
+
+## Other rules
+- If values tie for a row's default, the blank wins, and otherwise the leftmost does.
+- Rows that are equally full are placed from the top down. A row with no entries has the offset 0.
+- Only one fault is reported: bad dimensions, or else the first cell in the list that's outside the table, or else the first conflict in reading order.
+- Listing a cell both as the blank and as another value is a conflict.
+- Loading a table refuses arrays whose sizes don't match, or whose column count or offsets are out of range. It doesn't notice other damage.
