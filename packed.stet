@@ -1,6 +1,7 @@
 // The packed form of a table, and how to look a cell up in it.
 
 import bytes { Bytes }
+import cost
 import json { Json }
 
 // The owner of a slot that no row uses.
@@ -31,6 +32,8 @@ pub fn Table.rows(self) -> Size { @defaults.size }
 // Returns a cell's value without copying it, or none if the cell is outside the table.
 pub fn Table.get(self, row: Int, column: Int) -> read T? {
   claim never panics
+  claim never allocates
+  claim cost.steps() <= 1
   claim (result is not none) == (0 <= row < @rows() and 0 <= column < @columns)
 
   if not (0 <= row < @rows() and 0 <= column < @columns) { return none }

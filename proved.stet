@@ -1,6 +1,8 @@
 // A generic function is proved for the types and equality tests that it's given. This file gives it
 // some, and is only here for those proofs.
 
+import bytes
+import json
 import ./sparsetable { Cell, Table, pack }
 
 pub fn pack_ints(rows: Int, columns: Int, cells: [Cell<Int>], blank: Int) -> Table<Int> {
@@ -16,4 +18,22 @@ pub data Tagged { key: Int, ignored: Int }
 
 pub fn pack_tagged(rows: Int, columns: Int, cells: [Cell<Tagged>], blank: Tagged) -> Table<Tagged> {
   pack(rows, columns, cells, blank, (a, b) => a.key == b.key)
+}
+
+// A table that's saved reads back as it was, in both formats. `identical` tells -0.0 from 0.0, and
+// calls one NaN the same as another.
+pub proof fn saved_tables_read_back(
+  ints: Table<Int>,
+  texts: Table<Text>,
+  floats: Table<F64>,
+  optionals: Table<Int?>,
+) {
+  claim identical(json.try_decode<Table<Int>>(json.encode(ints)), some(ints))
+  claim identical(bytes.try_decode<Table<Int>>(bytes.encode(ints)), some(ints))
+  claim identical(json.try_decode<Table<Text>>(json.encode(texts)), some(texts))
+  claim identical(bytes.try_decode<Table<Text>>(bytes.encode(texts)), some(texts))
+  claim identical(json.try_decode<Table<F64>>(json.encode(floats)), some(floats))
+  claim identical(bytes.try_decode<Table<F64>>(bytes.encode(floats)), some(floats))
+  claim identical(json.try_decode<Table<Int?>>(json.encode(optionals)), some(optionals))
+  claim identical(bytes.try_decode<Table<Int?>>(bytes.encode(optionals)), some(optionals))
 }
