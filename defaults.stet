@@ -13,6 +13,8 @@ pub fn with_default<T: Owned + Copy>(
   equal: pure fn(T, T) -> Bool,
 ) -> Row<T> {
   proved require is_ordered(filled), every entry in filled { entry.column < columns }
+  claim never panics
+  claim is_ordered(result.entries) and every entry in result.entries { entry.column < columns }
   claim every entry in old filled { result.has_cell(entry.column, entry.value, equal) }
   claim every column in 0..columns {
     has_column(old filled, column) or result.has_cell(column, blank, equal)
@@ -43,6 +45,7 @@ fn written_out<T: Owned + Copy>(filled: [Entry<T>], columns: Size, blank: T) -> 
 
 // Returns a row that has an entry for each cell that isn't equal to the default.
 fn all_but<T: Owned + Copy>(cells: [T], default: T, equal: pure fn(T, T) -> Bool) -> Row<T> {
+  claim is_ordered(result.entries) and every entry in result.entries { entry.column < cells.size }
   claim every column, value in cells { result.has_cell(column, value, equal) }
 
   var entries = List<Entry<T>>()
@@ -63,6 +66,8 @@ type Tally { first: Size, count: Int }
 // Returns the position of the first entry with the commonest value, if that occurs more than
 // `to_beat` times.
 fn commonest<T: Owned>(entries: [Entry<T>], to_beat: Int, equal: pure fn(T, T) -> Bool) -> Size? {
+  claim if result is some(first) { first < entries.size }
+
   if entries.size <= to_beat { return none }
   if majority(entries, equal) is some(tally) {
     return if tally.count > to_beat { tally.first } else { none }
@@ -71,6 +76,8 @@ fn commonest<T: Owned>(entries: [Entry<T>], to_beat: Int, equal: pure fn(T, T) -
   // Values can't be hashed or sorted, so each is compared with each distinct one.
   var tallies = List<Tally>()
   for at, entry in entries {
+    invariant every tally in tallies { tally.first < at and 0 <= tally.count <= at }
+
     if tallies.find_where(tally => equal(entry.value, entries[tally.first].value)) is some(seen) {
       tallies[seen].count += 1
     } else {

@@ -6,7 +6,9 @@
 pub module
 
 import ./defaults { Row }
-import ./input { are_dimensions, has_column, has_conflict, has_stray, is_filled, stands_for }
+import ./input {
+  are_dimensions, has_column, has_conflict, has_stray, is_filled, is_ordered, stands_for,
+}
 import ./packed
 import ./placement
 
@@ -31,6 +33,8 @@ pub fn pack<T: Owned + Copy>(
   blank: T,
   equal: pure fn(T, T) -> Bool,
 ) -> Table<T> fails PackError {
+  claim never panics
+  claim terminates
   claim if succeeds { result.rows() == rows and result.columns == columns }
 
   // Each filled cell reads back, and each of the others reads as the blank.
@@ -69,6 +73,7 @@ pub fn pack<T: Owned + Copy>(
   spec given = filled_rows
   for row, filled in take filled_rows {
     invariant reduced.size == row
+    invariant every done in reduced { is_ordered(done.entries) }
     invariant every done in 0..row {
       every entry in given[done] { reduced[done].has_cell(entry.column, entry.value, equal) }
     }

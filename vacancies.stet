@@ -27,7 +27,8 @@ pub fn Vacancies.new() -> Vacancies {
   Vacancies {}
 }
 
-pub fn Vacancies.occupy(edit self, slot: Size) {
+pub fn Vacancies.occupy(edit self, slot: Int) {
+  require slot >= 0
   claim never panics
   claim every other: Int {
     @is_taken(other) == (other == slot or (old self).is_taken(other))
