@@ -14,7 +14,7 @@ pub fn with_default<T: Owned + Copy>(
 ) -> Row<T> {
   proved require is_ordered(filled), every entry in filled { entry.column < columns }
   claim never panics
-  claim is_ordered(result.entries) and every entry in result.entries { entry.column < columns }
+  claim result.is_valid(columns)
   claim every entry in old filled { result.has_cell(entry.column, entry.value, equal) }
   claim every column in 0..columns {
     has_column(old filled, column) or result.has_cell(column, blank, equal)
@@ -45,7 +45,7 @@ fn written_out<T: Owned + Copy>(filled: [Entry<T>], columns: Size, blank: T) -> 
 
 // Returns a row that has an entry for each cell that isn't equal to the default.
 fn all_but<T: Owned + Copy>(cells: [T], default: T, equal: pure fn(T, T) -> Bool) -> Row<T> {
-  claim is_ordered(result.entries) and every entry in result.entries { entry.column < cells.size }
+  claim result.is_valid(cells.size)
   claim every column, value in cells { result.has_cell(column, value, equal) }
 
   var entries = List<Entry<T>>()
@@ -114,4 +114,9 @@ pub spec fn Row.has_cell(self, column: Int, value: T, equal: pure fn(T, T) -> Bo
   } else {
     stands_for(@default, value, equal)
   }
+}
+
+// Whether the entries go from left to right, and are all inside a row of this width.
+pub spec fn Row.is_valid(self, columns: Int) -> Bool {
+  is_ordered(@entries) and every entry in @entries { entry.column < columns }
 }

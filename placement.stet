@@ -6,13 +6,19 @@ import ./packed { Offset, Table, max_rows, no_owner }
 import ./vacancies { Vacancies }
 
 // The fullest rows go first, since they're the hardest to fit, and each goes as far left as it can.
-pub fn choose_offsets<T: Owned>(rows: [Row<T>]) -> List<Offset> {
-  proved require every row in rows { is_ordered(row.entries) }
+pub fn choose_offsets<T: Owned>(rows: [Row<T>], columns: ProofOnly<Size>) -> List<Offset> {
+  proved require every row in rows { row.is_valid(columns) }
   claim never panics
   claim result.size == rows.size
   claim every row in 0..rows.size {
     every entry in rows[row].entries { is_own_slot(rows, result, row, result[row] + entry.column) }
   }
+
+  claim every row in 0..rows.size {
+    every entry in rows[row].entries { result[row] + entry.column < rows.size * columns }
+  }
+
+  claim every row in 0..rows.size { is_leftmost(rows, result, row) }
 
   order = fullest_first(rows)
   var offsets = List<Offset>.filled(rows.size, 0), vacant = Vacancies.new()
@@ -35,7 +41,27 @@ pub fn choose_offsets<T: Owned>(rows: [Row<T>]) -> List<Offset> {
       }
     }
 
-    if not rows[row].entries.is_empty() { offsets[row] = place(edit vacant, rows[row].entries) }
+    invariant every slot: Int {
+      if vacant.is_taken(slot) {
+        slot < placed * columns
+          and any i in 0..placed { has_column(rows[order[i]].entries, slot - offsets[order[i]]) }
+      }
+    }
+
+    invariant every j in 0..placed {
+      if rows[order[j]].entries.first() is some(first) {
+        every lower in -first.column..offsets[order[j]] {
+          any i in 0..j {
+            not are_apart(rows[order[j]].entries, lower, rows[order[i]].entries, offsets[order[i]])
+          }
+        }
+      }
+    }
+
+    if not rows[row].entries.is_empty() {
+      offsets[row] = place(edit vacant, rows[row].entries)
+      prove offsets[row] <= placed * columns
+    }
   }
 
   offsets
@@ -65,6 +91,11 @@ fn place<T: Owned>(edit vacant: Vacancies, entries: [Entry<T>]) -> Offset {
     result + entry.column >= 0 and not (old vacant).is_taken(result + entry.column)
   }
 
+  claim every lower in -entries[0].column..result {
+    any entry in entries { (old vacant).is_taken(lower + entry.column) }
+  }
+
+  claim result + entries[0].column <= 1 << 56
   claim every slot: Int {
     vacant.is_taken(slot) == ((old vacant).is_taken(slot) or has_column(entries, slot - result))
   }
@@ -72,6 +103,7 @@ fn place<T: Owned>(edit vacant: Vacancies, entries: [Entry<T>]) -> Offset {
   first = entries[0].column
   shape = entries.map(entry => Size(entry.column - first))
   start = vacant.first_fit(shape)
+  prove every lower in -first..start - first { not vacant.fits(shape, lower + first) }
   for done, distance in shape {
     invariant every slot: Int {
       vacant.is_taken(slot)
@@ -94,6 +126,18 @@ spec fn are_apart<T: Owned>(a: [Entry<T>], a_offset: Int, b: [Entry<T>], b_offse
 pub spec fn is_own_slot<T: Owned>(rows: [Row<T>], offsets: [Offset], row: Int, slot: Int) -> Bool {
   slot >= 0 and offsets.size == rows.size and every other in 0..rows.size {
     other == row or not has_column(rows[other].entries, slot - offsets[other])
+  }
+}
+
+// Whether the row would meet another at each lower offset that keeps it in the array.
+pub spec fn is_leftmost<T: Owned>(rows: [Row<T>], offsets: [Offset], row: Int) -> Bool {
+  require offsets.size == rows.size, 0 <= row < rows.size
+
+  first = rows[row].entries.first() else return true
+  every lower in -first.column..offsets[row] {
+    any other in 0..rows.size {
+      other != row and not are_apart(rows[row].entries, lower, rows[other].entries, offsets[other])
+    }
   }
 }
 
@@ -127,8 +171,13 @@ pub fn lay_out<T: Owned + Copy>(
     }
   }
 
+  claim identical(result.offsets, old offsets) and has_owners_of(result, rows)
+  claim every row in 0..rows.size { identical(result.defaults[row], rows[row].default) }
+  claim is_tidy(result.owners, result.values, blank)
+
   var owners = List<i32>(), values = List<T>()
   for row in 0..rows.size {
+    invariant is_tidy(owners, values, blank)
     invariant every done in 0..row {
       every entry in rows[done].entries {
         holds(owners, values, offsets[done] + entry.column, done, entry.value)
@@ -156,6 +205,7 @@ fn write_row<T: Owned + Copy>(
   blank: T,
 ) {
   require owners.size == values.size, row != no_owner
+  proved require is_tidy(owners, values, blank)
   proved require is_ordered(entries),
     every entry in entries {
       offset + entry.column >= 0 and (owners.get(offset + entry.column) else no_owner) == no_owner
@@ -163,6 +213,7 @@ fn write_row<T: Owned + Copy>(
 
   claim never panics
   claim owners.size == values.size and owners.size >= old owners.size
+  claim is_tidy(owners, values, blank)
   claim every entry in entries {
     holds(owners, values, offset + entry.column, row, entry.value)
   }
@@ -178,6 +229,7 @@ fn write_row<T: Owned + Copy>(
   }
 
   for done, entry in entries {
+    invariant is_tidy(owners, values, blank)
     invariant every later in entries[done..] {
       (owners.get(offset + later.column) else no_owner) == no_owner
     }
@@ -196,4 +248,58 @@ spec fn holds<T: Exact>(owners: [i32], values: [T], slot: Int, row: Int, value: 
     and slot < values.size
     and owners[slot] == row
     and identical(values[slot], value)
+}
+
+// Whether each row owns the slots of its entries, and no others.
+spec fn has_owners_of<T: Owned>(packed: Table<T>, rows: [Row<T>]) -> Bool {
+  packed.offsets.size == rows.size
+    and (every row in 0..rows.size {
+      every entry in rows[row].entries {
+        packed.owners.get(packed.offsets[row] + entry.column) is some(owner) and owner == row
+      }
+    })
+    and every slot, owner in packed.owners {
+      owner == no_owner
+        or (0 <= owner < rows.size
+          and has_column(rows[owner].entries, slot - packed.offsets[owner]))
+    }
+}
+
+// Whether the arrays end at a slot that's used, and each slot that isn't holds the blank.
+spec fn is_tidy<T: Exact>(owners: [i32], values: [T], blank: T) -> Bool {
+  owners.size == values.size
+    and owners.last() != no_owner
+    and every slot, owner in owners { owner != no_owner or identical(values[slot], blank) }
+}
+
+// Whether a row's entries could all move left by this distance, and meet no other row's.
+pub spec fn can_move_left(owners: [i32], row: Int, distance: Int) -> Bool {
+  require distance > 0
+
+  every slot, owner in owners {
+    if owner == row {
+      slot >= distance and (owners[slot - distance] == no_owner or owners[slot - distance] == row)
+    }
+  }
+}
+
+// What `choose_offsets` claims of the offsets can be seen in the owners.
+pub proof fn leftmost_row_cant_move<T: Owned>(
+  packed: Table<T>,
+  rows: [Row<T>],
+  row: Int,
+  distance: Int,
+) {
+  require has_owners_of(packed, rows), 0 <= row < rows.size, distance > 0
+  require not rows[row].entries.is_empty(), is_leftmost(rows, packed.offsets, row)
+  claim not can_move_left(packed.owners, row, distance)
+
+  lower = packed.offsets[row] - distance
+  entries = rows[row].entries
+  prove packed.owners[packed.offsets[row] + entries[0].column] == row
+  if lower >= -entries[0].column {
+    prove any other in 0..rows.size {
+      other != row and not are_apart(entries, lower, rows[other].entries, packed.offsets[other])
+    }
+  }
 }

@@ -10,7 +10,7 @@ import ./input {
   are_dimensions, has_column, has_conflict, has_stray, is_filled, is_ordered, stands_for,
 }
 import ./packed
-import ./placement
+import ./placement { can_move_left }
 
 pub type Cell<T: Owned> = input.Cell<T>
 pub type Table<T: Owned> = packed.Table<T>
@@ -53,6 +53,22 @@ pub fn pack<T: Owned + Copy>(
     }
   }
 
+  // The arrays are never larger than the table. They end at a slot that's used, and no row has
+  // passed over a gap that would fit it.
+  claim if succeeds {
+    result.values.size <= rows * columns and result.owners.last() != no_owner
+  }
+
+  claim if succeeds {
+    every slot, owner in result.owners {
+      if owner == no_owner {
+        identical(result.values[slot], blank)
+      } else {
+        every distance in 1..=slot { not can_move_left(result.owners, owner, distance) }
+      }
+    }
+  }
+
   // No conflict is settled silently.
   claim if succeeds {
     every a in cells {
@@ -73,7 +89,7 @@ pub fn pack<T: Owned + Copy>(
   spec given = filled_rows
   for row, filled in take filled_rows {
     invariant reduced.size == row
-    invariant every done in reduced { is_ordered(done.entries) }
+    invariant every done in reduced { done.is_valid(columns) }
     invariant every done in 0..row {
       every entry in given[done] { reduced[done].has_cell(entry.column, entry.value, equal) }
     }
@@ -87,5 +103,15 @@ pub fn pack<T: Owned + Copy>(
     reduced.push(defaults.with_default(filled, columns, blank, equal))
   }
 
-  placement.lay_out(reduced, placement.choose_offsets(reduced), columns, blank)
+  offsets = placement.choose_offsets(reduced, proof_only(columns))
+  laid_out = placement.lay_out(reduced, offsets, columns, blank)
+  prove every slot, owner in laid_out.owners {
+    every distance in 1..=slot {
+      if owner != no_owner { not can_move_left(laid_out.owners, owner, distance) }
+    }
+  } by {
+    placement.leftmost_row_cant_move(laid_out, reduced, owner, distance)
+  }
+
+  laid_out
 }
