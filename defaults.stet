@@ -1,6 +1,6 @@
 // Chooses a row's default, and finds the entries that have to be stored beside it.
 
-import ./input { Entry, has_column, has_value, is_ordered, stands_for }
+import ./input { Entry, has_column, has_value, is_equivalence, is_ordered, stands_for }
 
 // A row holds its default in every column that has no entry. The entries go from left to right.
 pub data Row<T: Owned> { default: T, entries: List<Entry<T>> }
@@ -20,6 +20,8 @@ pub fn with_default<T: Owned + Copy>(
     has_column(old filled, column) or result.has_cell(column, blank, equal)
   }
 
+  claim if is_equivalence(equal) { result.has_best_default(columns, equal) }
+
   // A cell that's filled with the blank has to pack like one that was left out.
   filled.retain(entry => not equal(entry.value, blank))
 
@@ -27,7 +29,17 @@ pub fn with_default<T: Owned + Copy>(
     else return Row { default: blank, entries: filled }
 
   // The blanks now need entries too. Over half of the row is filled, so it's cheap to write it out.
-  all_but(written_out(filled, columns, blank), filled[winner].value, equal)
+  cells = written_out(filled, columns, blank)
+  prove if is_equivalence(equal) { is_commonest(cells, filled[winner].value, equal) } by {
+    count_cells(cells, filled, blank, filled[winner].value, equal)
+    prove every value in cells {
+      times_in(cells, value, equal) <= times_in(cells, filled[winner].value, equal)
+    } by {
+      count_cells(cells, filled, blank, value, equal)
+    }
+  }
+
+  all_but(cells, filled[winner].value, equal)
 }
 
 fn written_out<T: Owned + Copy>(filled: [Entry<T>], columns: Size, blank: T) -> List<T> {
@@ -47,11 +59,18 @@ fn written_out<T: Owned + Copy>(filled: [Entry<T>], columns: Size, blank: T) -> 
 fn all_but<T: Owned + Copy>(cells: [T], default: T, equal: pure fn(T, T) -> Bool) -> Row<T> {
   claim result.is_valid(cells.size)
   claim every column, value in cells { result.has_cell(column, value, equal) }
+  claim if is_commonest(cells, default, equal) { result.has_best_default(cells.size, equal) }
 
   var entries = List<Entry<T>>()
   for column, value in cells {
     invariant every entry in entries {
       entry.column < column and identical(entry.value, cells[entry.column])
+    }
+
+    invariant every entry in entries { not equal(entry.value, default) }
+    invariant entries.size == column - times_in(cells[..column], default, equal)
+    invariant every other in cells {
+      entries_with(entries, other, equal) <= times_in(cells[..column], other, equal)
     }
 
     if not equal(value, default) { entries.push(Entry { column, value }) }
@@ -67,9 +86,30 @@ type Tally { first: Size, count: Int }
 // `to_beat` times.
 fn commonest<T: Owned>(entries: [Entry<T>], to_beat: Int, equal: pure fn(T, T) -> Bool) -> Size? {
   claim if result is some(first) { first < entries.size }
+  claim if is_equivalence(equal) {
+    if result is some(first) {
+      entries_with(entries, entries[first].value, equal) > to_beat and every entry in entries {
+        entries_with(entries, entry.value, equal)
+          <= entries_with(entries, entries[first].value, equal)
+      }
+    } else {
+      every entry in entries { entries_with(entries, entry.value, equal) <= to_beat }
+    }
+  }
 
   if entries.size <= to_beat { return none }
   if majority(entries, equal) is some(tally) {
+    prove every entry in entries {
+      if is_equivalence(equal) { entries_with(entries, entry.value, equal) <= tally.count }
+    } by {
+      counts_overlap(
+        entries,
+        each => equal(each.value, entry.value),
+        each => equal(each.value, entries[tally.first].value),
+      )
+      counts_agree(entries, entry.value, entries[tally.first].value, equal)
+    }
+
     return if tally.count > to_beat { tally.first } else { none }
   }
 
@@ -77,6 +117,7 @@ fn commonest<T: Owned>(entries: [Entry<T>], to_beat: Int, equal: pure fn(T, T) -
   var tallies = List<Tally>()
   for at, entry in entries {
     invariant every tally in tallies { tally.first < at and 0 <= tally.count <= at }
+    invariant if is_equivalence(equal) { are_tallies(tallies, entries, at, equal) }
 
     if tallies.find_where(tally => equal(entry.value, entries[tally.first].value)) is some(seen) {
       tallies[seen].count += 1
@@ -86,7 +127,28 @@ fn commonest<T: Owned>(entries: [Entry<T>], to_beat: Int, equal: pure fn(T, T) -
   }
 
   var winner: Size? = none, most = to_beat
-  for tally in tallies {
+  prove every entry in entries {
+    if is_equivalence(equal) {
+      any tally in tallies { tally.count == entries_with(entries, entry.value, equal) }
+    }
+  } by {
+    prove every tally in tallies {
+      if equal(entry.value, entries[tally.first].value) {
+        tally.count == entries_with(entries, entry.value, equal)
+      }
+    } by {
+      counts_agree(entries, entry.value, entries[tally.first].value, equal)
+    }
+  }
+
+  for at, tally in tallies {
+    invariant every done in tallies[..at] { done.count <= most }
+    invariant if winner is some(first) {
+      most > to_beat and any each in tallies { each.first == first and each.count == most }
+    } else {
+      most == to_beat
+    }
+
     if tally.count > most { (winner, most) = (tally.first, tally.count) }
   }
 
@@ -96,6 +158,14 @@ fn commonest<T: Owned>(entries: [Entry<T>], to_beat: Int, equal: pure fn(T, T) -
 // Finds the value that over half of the entries have, if there is one, in linear time. This is
 // Boyer and Moore's vote, in which only such a value is sure to outlast all the others.
 fn majority<T: Owned>(entries: [Entry<T>], equal: pure fn(T, T) -> Bool) -> Tally? {
+  claim if result is some(tally) {
+    tally.first < entries.size and tally.count > entries.size / 2
+  }
+
+  claim if is_equivalence(equal) and result is some(tally) {
+    tally.count == entries_with(entries, entries[tally.first].value, equal)
+  }
+
   var leader = 0, lead = 0
   for at, entry in entries {
     if lead == 0 { leader = at }
@@ -104,6 +174,7 @@ fn majority<T: Owned>(entries: [Entry<T>], equal: pure fn(T, T) -> Bool) -> Tall
 
   first = try entries.find_where(entry => equal(entry.value, entries[leader].value))
   count = entries.count(entry => equal(entry.value, entries[leader].value))
+  proof counts_agree(entries, entries[first].value, entries[leader].value, equal)
   if count > entries.size / 2 { Tally { first, count } } else { none }
 }
 
@@ -119,4 +190,106 @@ pub spec fn Row.has_cell(self, column: Int, value: T, equal: pure fn(T, T) -> Bo
 // Whether the entries go from left to right, and are all inside a row of this width.
 pub spec fn Row.is_valid(self, columns: Int) -> Bool {
   is_ordered(@entries) and every entry in @entries { entry.column < columns }
+}
+
+pub spec fn times_in<T: Exact>(cells: [T], value: T, equal: pure fn(T, T) -> Bool) -> Int {
+  cells.count(cell => equal(cell, value))
+}
+
+// Whether none of the cells has a value that occurs more often than this one.
+pub spec fn is_commonest<T: Exact>(cells: [T], value: T, equal: pure fn(T, T) -> Bool) -> Bool {
+  every other in cells {
+    times_in(cells, other, equal) <= times_in(cells, value, equal)
+  }
+}
+
+spec fn entries_with<T: Owned>(entries: [Entry<T>], value: T, equal: pure fn(T, T) -> Bool) -> Int {
+  entries.count(entry => equal(entry.value, value))
+}
+
+// Whether no entry has the default, and no value has more entries than the default has cells.
+pub spec fn Row.has_best_default(self, columns: Int, equal: pure fn(T, T) -> Bool) -> Bool {
+  every entry in @entries {
+    not equal(entry.value, @default)
+      and entries_with(@entries, entry.value, equal) <= columns - @entries.size
+  }
+}
+
+// Whether there's one tally for each value that's in the first `done` entries, with its count
+// there.
+spec fn are_tallies<T: Owned>(
+  tallies: [Tally],
+  entries: [Entry<T>],
+  done: Int,
+  equal: pure fn(T, T) -> Bool,
+) -> Bool {
+  require 0 <= done <= entries.size, every tally in tallies { tally.first < entries.size }
+
+  (every tally in tallies {
+    tally.count == entries_with(entries[..done], entries[tally.first].value, equal)
+  })
+    and (every entry in entries[..done] {
+      any tally in tallies { equal(entry.value, entries[tally.first].value) }
+    })
+    and every j in 0..tallies.size {
+      every i in 0..j {
+        not equal(entries[tallies[i].first].value, entries[tallies[j].first].value)
+      }
+    }
+}
+
+proof fn counts_agree<T: Owned>(entries: [Entry<T>], a: T, b: T, equal: pure fn(T, T) -> Bool) {
+  claim if is_equivalence(equal) and equal(a, b) {
+    entries_with(entries, a, equal) == entries_with(entries, b, equal)
+  }
+}
+
+// A value's cells are its entries, and all the other columns too if it's the value that they hold.
+proof fn count_cells<T: Owned>(
+  cells: [T],
+  entries: [Entry<T>],
+  rest: T,
+  value: T,
+  equal: pure fn(T, T) -> Bool,
+) {
+  require is_ordered(entries)
+  require every entry in entries {
+    entry.column < cells.size and identical(cells[entry.column], entry.value)
+  }
+
+  require every column, cell in cells { has_column(entries, column) or identical(cell, rest) }
+  claim times_in(cells, value, equal)
+    == entries_with(entries, value, equal)
+      + if equal(rest, value) { cells.size - entries.size } else { 0 }
+  claim entries.size <= cells.size
+  decreases cells.size
+
+  if cells.size == 0 { return }
+  last = cells.size - 1
+  if entries.last() is some(entry) and entry.column == last {
+    count_cells(cells[..last], entries[..entries.size - 1], rest, value, equal)
+  } else {
+    count_cells(cells[..last], entries, rest, value, equal)
+  }
+}
+
+pub proof fn best_default_is_commonest<T: Owned>(
+  row: Row<T>,
+  cells: [T],
+  equal: pure fn(T, T) -> Bool,
+) {
+  require is_equivalence(equal), row.is_valid(cells.size), row.has_best_default(cells.size, equal)
+  require every entry in row.entries { identical(cells[entry.column], entry.value) }
+  require every column, cell in cells {
+    has_column(row.entries, column) or identical(cell, row.default)
+  }
+
+  claim is_commonest(cells, row.default, equal)
+
+  count_cells(cells, row.entries, row.default, row.default, equal)
+  prove every value in cells {
+    times_in(cells, value, equal) <= times_in(cells, row.default, equal)
+  } by {
+    count_cells(cells, row.entries, row.default, value, equal)
+  }
 }

@@ -148,6 +148,17 @@ pub spec fn is_ordered<T: Owned>(entries: [Entry<T>]) -> Bool {
   }
 }
 
+// Whether the test is reflexive, symmetric and transitive.
+pub spec fn is_equivalence<T: Owned>(equal: pure fn(T, T) -> Bool) -> Bool {
+  every a: T {
+    equal(a, a) and every b: T {
+      if equal(a, b) {
+        equal(b, a) and every c: T { equal(a, c) == equal(b, c) }
+      }
+    }
+  }
+}
+
 // Whether a lookup may give `found` for a cell that holds `value`.
 pub spec fn stands_for<T: Owned>(found: T, value: T, equal: pure fn(T, T) -> Bool) -> Bool {
   identical(found, value) or equal(value, found)

@@ -250,6 +250,15 @@ spec fn holds<T: Exact>(owners: [i32], values: [T], slot: Int, row: Int, value: 
     and identical(values[slot], value)
 }
 
+// What looking up each column of a row gives.
+pub spec fn cells_of<T: Owned + Copy>(packed: Table<T>, row: Int) -> [T] {
+  require 0 <= row < packed.rows()
+  claim result.size == packed.columns
+  claim every column, cell in result { identical(packed.get(row, column), some(cell)) }
+
+  range_list(0, packed.columns).map(column => packed.get(row, column) else packed.defaults[row])
+}
+
 // Whether each row owns the slots of its entries, and no others.
 spec fn has_owners_of<T: Owned>(packed: Table<T>, rows: [Row<T>]) -> Bool {
   packed.offsets.size == rows.size

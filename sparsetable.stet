@@ -5,12 +5,13 @@
 
 pub module
 
-import ./defaults { Row }
+import ./defaults { Row, is_commonest }
 import ./input {
-  are_dimensions, has_column, has_conflict, has_stray, is_filled, is_ordered, stands_for,
+  are_dimensions, has_column, has_conflict, has_stray, is_equivalence, is_filled, is_ordered,
+  stands_for,
 }
 import ./packed
-import ./placement { can_move_left }
+import ./placement { can_move_left, cells_of }
 
 pub type Cell<T: Owned> = input.Cell<T>
 pub type Table<T: Owned> = packed.Table<T>
@@ -53,6 +54,22 @@ pub fn pack<T: Owned + Copy>(
     }
   }
 
+  // A row's default is its commonest value. A slot is only spent on a cell that has another.
+  claim if succeeds and is_equivalence(equal) {
+    every row in 0..rows {
+      is_commonest(cells_of(result, row), result.defaults[row], equal)
+    }
+  }
+
+  claim if succeeds and is_equivalence(equal) {
+    every slot, owner in result.owners {
+      owner == no_owner
+        or (0 <= owner < rows
+          and 0 <= slot - result.offsets[owner] < columns
+          and not equal(result.values[slot], result.defaults[owner]))
+    }
+  }
+
   // The arrays are never larger than the table. They end at a slot that's used, and no row has
   // passed over a gap that would fit it.
   claim if succeeds {
@@ -90,6 +107,10 @@ pub fn pack<T: Owned + Copy>(
   for row, filled in take filled_rows {
     invariant reduced.size == row
     invariant every done in reduced { done.is_valid(columns) }
+    invariant if is_equivalence(equal) {
+      every done in reduced { done.has_best_default(columns, equal) }
+    }
+
     invariant every done in 0..row {
       every entry in given[done] { reduced[done].has_cell(entry.column, entry.value, equal) }
     }
@@ -111,6 +132,14 @@ pub fn pack<T: Owned + Copy>(
     }
   } by {
     placement.leftmost_row_cant_move(laid_out, reduced, owner, distance)
+  }
+
+  prove every row in 0..rows {
+    if is_equivalence(equal) {
+      is_commonest(cells_of(laid_out, row), laid_out.defaults[row], equal)
+    }
+  } by {
+    defaults.best_default_is_commonest(reduced[row], cells_of(laid_out, row), equal)
   }
 
   laid_out
