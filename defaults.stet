@@ -1,9 +1,59 @@
 // Chooses a row's default, and finds the entries that have to be stored beside it.
 
-import ./input { Entry, has_column, has_value, is_equivalence, is_ordered, stands_for }
+import ./input {
+  Entry, has_column, has_value, is_consistent, is_equivalence, is_ordered, stands_for,
+}
 
 // A row holds its default in every column that has no entry. The entries go from left to right.
 pub data Row<T: Owned> { default: T, entries: List<Entry<T>> }
+
+pub fn with_defaults<T: Owned + Copy>(
+  take filled_rows: List<List<Entry<T>>>,
+  columns: Size,
+  blank: T,
+  equal: pure fn(T, T) -> Bool,
+) -> List<Row<T>> {
+  proved require every filled in filled_rows {
+    is_ordered(filled) and every entry in filled { entry.column < columns }
+  }
+
+  claim result.size == old filled_rows.size
+  claim every row in result { row.is_valid(columns) }
+  claim if is_equivalence(equal) {
+    every row in result { row.has_best_default(columns, equal) }
+  }
+
+  claim if is_consistent(equal) {
+    every row, filled in old filled_rows {
+      every entry in filled { result[row].has_cell(entry.column, entry.value, equal) }
+    }
+  }
+
+  claim every row, filled in old filled_rows {
+    every column in 0..columns {
+      has_column(filled, column) or result[row].has_cell(column, blank, equal)
+    }
+  }
+
+  // Each row depends on nothing but its own cells.
+  claim every row, filled in old filled_rows {
+    with_default(filled, columns, blank, equal) returns _
+      and identical(result[row], with_default(filled, columns, blank, equal))
+  }
+
+  var reduced = List<Row<T>>()
+  for row, filled in take filled_rows {
+    invariant reduced.size == row
+    invariant every done in 0..row {
+      with_default((old filled_rows)[done], columns, blank, equal) returns _
+        and identical(reduced[done], with_default((old filled_rows)[done], columns, blank, equal))
+    }
+
+    reduced.push(with_default(filled, columns, blank, equal))
+  }
+
+  reduced
+}
 
 // Makes a row's commonest value its default. The blank wins a tie, and otherwise the leftmost does.
 pub fn with_default<T: Owned + Copy>(
@@ -15,7 +65,10 @@ pub fn with_default<T: Owned + Copy>(
   proved require is_ordered(filled), every entry in filled { entry.column < columns }
   claim never panics
   claim result.is_valid(columns)
-  claim every entry in old filled { result.has_cell(entry.column, entry.value, equal) }
+  claim if is_consistent(equal) {
+    every entry in old filled { result.has_cell(entry.column, entry.value, equal) }
+  }
+
   claim every column in 0..columns {
     has_column(old filled, column) or result.has_cell(column, blank, equal)
   }

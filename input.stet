@@ -38,15 +38,19 @@ pub fn into_rows<T: Owned + Copy>(
   claim if succeeds { result.size == rows }
 
   claim if succeeds {
-    every cell in cells {
-      cell.is_inside(rows, columns) and has_value(result[cell.row], cell.column, cell.value, equal)
-    }
+    every cell in cells { cell.is_inside(rows, columns) }
+  }
+
+  claim if succeeds and is_consistent(equal) {
+    every cell in cells { has_value(result[cell.row], cell.column, cell.value, equal) }
   }
 
   claim if succeeds {
     every row, entries in result {
       is_ordered(entries) and every entry in entries {
-        entry.column < columns and is_filled(cells, row, entry.column)
+        entry.column < columns and any source in cells {
+          source.is_at(row, entry.column) and identical(source.value, entry.value)
+        }
       }
     }
   }
@@ -80,8 +84,12 @@ pub fn into_rows<T: Owned + Copy>(
   spec unordered = given
   for row, entries in take given {
     invariant ordered.size == row
-    invariant every done in 0..row {
-      every entry in unordered[done] { has_value(ordered[done], entry.column, entry.value, equal) }
+    invariant if is_consistent(equal) {
+      every done in 0..row {
+        every entry in unordered[done] {
+          has_value(ordered[done], entry.column, entry.value, equal)
+        }
+      }
     }
 
     ordered.push(in_order(row, entries, equal))
@@ -106,12 +114,14 @@ fn in_order<T: Owned + Copy>(
   }
 
   claim if succeeds { is_ordered(result) }
-  claim if succeeds {
+  claim if succeeds and is_consistent(equal) {
     every entry in old entries { has_value(result, entry.column, entry.value, equal) }
   }
 
   claim if succeeds {
-    every entry in result { has_column(old entries, entry.column) }
+    every entry in result {
+      any source in old entries { identical(source, entry) }
+    }
   }
 
   entries.sort_by_int(entry => entry.column)
@@ -148,15 +158,19 @@ pub spec fn is_ordered<T: Owned>(entries: [Entry<T>]) -> Bool {
   }
 }
 
-// Whether the test is reflexive, symmetric and transitive.
-pub spec fn is_equivalence<T: Owned>(equal: pure fn(T, T) -> Bool) -> Bool {
+// Whether the test is symmetric and transitive. `==` on floats is, though it isn't reflexive.
+pub spec fn is_consistent<T: Owned>(equal: pure fn(T, T) -> Bool) -> Bool {
   every a: T {
-    equal(a, a) and every b: T {
+    every b: T {
       if equal(a, b) {
         equal(b, a) and every c: T { equal(a, c) == equal(b, c) }
       }
     }
   }
+}
+
+pub spec fn is_equivalence<T: Owned>(equal: pure fn(T, T) -> Bool) -> Bool {
+  is_consistent(equal) and every value: T { equal(value, value) }
 }
 
 // Whether a lookup may give `found` for a cell that holds `value`.

@@ -7,8 +7,8 @@ pub module
 
 import ./defaults { Row, is_commonest }
 import ./input {
-  are_dimensions, has_column, has_conflict, has_stray, is_equivalence, is_filled, is_ordered,
-  stands_for,
+  are_dimensions, has_column, has_conflict, has_stray, is_consistent, is_equivalence, is_filled,
+  is_ordered, stands_for,
 }
 import ./packed
 import ./placement { can_move_left, cells_of }
@@ -39,7 +39,7 @@ pub fn pack<T: Owned + Copy>(
   claim if succeeds { result.rows() == rows and result.columns == columns }
 
   // Each filled cell reads back, and each of the others reads as the blank.
-  claim if succeeds {
+  claim if succeeds and is_consistent(equal) {
     every cell in cells {
       result.get(cell.row, cell.column) is some(found) and stands_for(found, cell.value, equal)
     }
@@ -87,7 +87,7 @@ pub fn pack<T: Owned + Copy>(
   }
 
   // No conflict is settled silently.
-  claim if succeeds {
+  claim if succeeds and is_consistent(equal) {
     every a in cells {
       every b in cells {
         if b.is_at(a.row, a.column) { stands_for(a.value, b.value, equal) }
@@ -95,35 +95,17 @@ pub fn pack<T: Owned + Copy>(
     }
   }
 
-  // It only fails for a fault that's really there.
+  // It reports each fault, and only fails for one that's really there.
+  claim if succeeds {
+    every cell in cells { cell.is_inside(rows, columns) }
+  }
+
   claim (fails :bad_dimensions) == not are_dimensions(rows, columns)
   claim if fails :outside(at) { has_stray(cells, at, rows, columns) }
   claim if fails :conflict(at) { has_conflict(cells, at, equal) }
 
   filled_rows = input.into_rows(rows, columns, cells, equal)
-
-  var reduced = List<Row<T>>()
-  spec given = filled_rows
-  for row, filled in take filled_rows {
-    invariant reduced.size == row
-    invariant every done in reduced { done.is_valid(columns) }
-    invariant if is_equivalence(equal) {
-      every done in reduced { done.has_best_default(columns, equal) }
-    }
-
-    invariant every done in 0..row {
-      every entry in given[done] { reduced[done].has_cell(entry.column, entry.value, equal) }
-    }
-
-    invariant every done in 0..row {
-      every column in 0..columns {
-        has_column(given[done], column) or reduced[done].has_cell(column, blank, equal)
-      }
-    }
-
-    reduced.push(defaults.with_default(filled, columns, blank, equal))
-  }
-
+  reduced = defaults.with_defaults(filled_rows, columns, blank, equal)
   offsets = placement.choose_offsets(reduced, proof_only(columns))
   laid_out = placement.lay_out(reduced, offsets, columns, blank)
   prove every slot, owner in laid_out.owners {
