@@ -3,7 +3,7 @@
 
 import bytes
 import json
-import ./order
+import ./proofs/order
 import ./sparsetable { Cell, Table, pack }
 
 pub fn pack_ints(rows: Int, columns: Int, cells: [Cell<Int>], blank: Int) -> Table<Int> {

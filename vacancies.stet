@@ -1,5 +1,7 @@
 // Finds where a row fits in the shared array, by trying a block of positions at once.
 
+part proofs/vacancies
+
 const block_words = 16
 
 // Has a bit for each slot, which is set if it's taken. All the slots after those are vacant.
@@ -139,25 +141,4 @@ spec fn fits_at(words: [u64], shape: [Size], start: Int) -> Bool {
 
 spec fn fits_nowhere(words: [u64], shape: [Size], from: Int, to: Int) -> Bool {
   every start in from..to { not fits_at(words, shape, start) }
-}
-
-// Whether `blocked` has a bit for just those slots of the block where the shape can't start.
-spec fn marks_misfits(blocked: [u64], words: [u64], shape: [Size], block: Int) -> Bool {
-  every n in 0..block_words * 64 {
-    is_set(blocked, n) == not fits_at(words, shape, block * 64 + n)
-  }
-}
-
-proof fn window_bit(word: u64, low: u64, high: u64, shift: Int, bit: Int) {
-  require 0 <= shift < 64, 0 <= bit < 64
-  claim has_bit(word | window(low, high, shift), bit)
-    == (has_bit(word, bit) or has_bit(low, bit + shift) or has_bit(high, bit + shift - 64)) by bits
-}
-
-proof fn lowest_clear_bit(word: u64) {
-  claim ((~word).trailing_zeros() == 64) == (word == u64.max_value()) by bits
-  claim not has_bit(word, (~word).trailing_zeros()) by bits
-  claim every bit in 0..64 {
-    if bit < (~word).trailing_zeros() { has_bit(word, bit) }
-  } by bits
 }

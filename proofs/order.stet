@@ -1,8 +1,8 @@
 // Proves that a table packs into the same arrays however its cells are listed.
 
-import ./defaults { with_default, with_defaults }
-import ./input { Cell, Entry, into_rows, is_consistent, is_ordered }
-import ./sparsetable { pack }
+import ../defaults { with_default, with_defaults }
+import ../input { Cell, Entry, into_rows, is_consistent, is_ordered }
+import ../sparsetable { pack }
 
 // Whether two lists have the same cells, in any order and however often, leaving aside the blanks.
 // A cell that's repeated has to have the very same value, since it's the first that's used.
