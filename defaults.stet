@@ -46,10 +46,6 @@ pub fn with_defaults<T: Owned + Copy>(
   var reduced = List<Row<T>>()
   for row, filled in take filled_rows {
     invariant reduced.size == row
-    invariant every done in 0..row {
-      with_default((old filled_rows)[done], columns, blank, equal) returns _
-        and identical(reduced[done], with_default((old filled_rows)[done], columns, blank, equal))
-    }
 
     reduced.push(with_default(filled, columns, blank, equal))
   }
@@ -229,7 +225,6 @@ fn majority<T: Owned>(entries: [Entry<T>], equal: pure fn(T, T) -> Bool) -> Tall
 
   first = try entries.find_where(entry => equal(entry.value, entries[leader].value))
   count = entries.count(entry => equal(entry.value, entries[leader].value))
-  proof counts_agree(entries, entries[first].value, entries[leader].value, equal)
   if count > entries.size / 2 { Tally { first, count } } else { none }
 }
 

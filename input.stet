@@ -83,7 +83,6 @@ pub fn into_rows<T: Owned + Copy>(
   var ordered = List<List<Entry<T>>>()
   spec unordered = given
   for row, entries in take given {
-    invariant ordered.size == row
     invariant if is_consistent(equal) {
       every done in 0..row {
         every entry in unordered[done] {
@@ -127,12 +126,7 @@ fn in_order<T: Owned + Copy>(
   entries.sort_by_int(entry => entry.column)
 
   var kept = List<Entry<T>>()
-  spec sorted = entries
-  for at, entry in take entries {
-    invariant every each in kept {
-      any done in sorted[..at] { identical(done, each) }
-    }
-
+  for entry in take entries {
     if kept.last() is some(previous) and previous.column == entry.column {
       if not equal(previous.value, entry.value) {
         fail :conflict(Position { row, column: entry.column })

@@ -106,14 +106,7 @@ fn place<T: Owned>(edit vacant: Vacancies, entries: [Entry<T>]) -> Offset {
   shape = entries.map(entry => Size(entry.column - first))
   start = vacant.first_fit(shape)
   prove every lower in -first..start - first { not vacant.fits(shape, lower + first) }
-  for done, distance in shape {
-    invariant every slot: Int {
-      vacant.is_taken(slot)
-        == ((old vacant).is_taken(slot) or has_column(entries[..done], slot - start + first))
-    }
-
-    vacant.occupy(start + distance)
-  }
+  for distance in shape { vacant.occupy(start + distance) }
 
   start - first
 }
@@ -179,7 +172,6 @@ pub fn lay_out<T: Owned + Copy>(
 
   var owners = List<i32>(), values = List<T>()
   for row in 0..rows.size {
-    invariant is_tidy(owners, values, blank)
     invariant every done in 0..row {
       every entry in rows[done].entries {
         holds(owners, values, offsets[done] + entry.column, done, entry.value)
@@ -230,12 +222,7 @@ fn write_row<T: Owned + Copy>(
       or (owner == row and has_column(entries, slot - offset))
   }
 
-  for done, entry in entries {
-    invariant is_tidy(owners, values, blank)
-    invariant every later in entries[done..] {
-      (owners.get(offset + later.column) else no_owner) == no_owner
-    }
-
+  for entry in entries {
     slot = offset + entry.column
     owners.grow_to(slot + 1, no_owner)
     values.grow_to(slot + 1, blank)

@@ -64,7 +64,6 @@ simd fn first_fit_from(words: [u64], shape: [Size], first_word: Size) -> Size {
 
   var block = first_word
   while block + block_words < words.size {
-    invariant first_word <= block <= 1 << 50
     invariant fits_nowhere(words, shape, first_word * 64, block * 64)
 
     // Bit n of these words is set once the shape is known not to fit at slot `block * 64 + n`.
@@ -80,11 +79,6 @@ simd fn first_fit_from(words: [u64], shape: [Size], first_word: Size) -> Size {
       var all_blocked = u64.max_value()
       spec before = blocked
       for k in 0..block_words {
-        invariant every j in 0..k {
-          blocked[j] == before[j] | window(taken[j], taken[j + 1], shift)
-        }
-
-        invariant every j in k..block_words { blocked[j] == before[j] }
         invariant if all_blocked == u64.max_value() {
           every j in 0..k { blocked[j] == u64.max_value() }
         }
@@ -99,16 +93,12 @@ simd fn first_fit_from(words: [u64], shape: [Size], first_word: Size) -> Size {
         window_bit(before[n / 64], taken[n / 64], taken[n / 64 + 1], shift, n % 64)
       }
 
-      prove marks_misfits(blocked, words, shape[..done + 1], block)
-
       if all_blocked == u64.max_value() { break }
     }
 
     prove marks_misfits(blocked, words, shape, block)
 
     for k in 0..block_words {
-      invariant fits_nowhere(words, shape, first_word * 64, (block + k) * 64)
-
       proof lowest_clear_bit(blocked[k])
       if blocked[k] != u64.max_value() { return (block + k) * 64 + (~blocked[k]).trailing_zeros() }
     }

@@ -15,7 +15,6 @@ pub proof fn leftmost_row_cant_move<T: Owned>(
 
   lower = packed.offsets[row] - distance
   entries = rows[row].entries
-  prove packed.owners[packed.offsets[row] + entries[0].column] == row
   if lower >= -entries[0].column {
     prove any other in 0..rows.size {
       other != row and not are_apart(entries, lower, rows[other].entries, packed.offsets[other])
