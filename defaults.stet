@@ -9,7 +9,7 @@ import ./input {
 // A row holds its default in every column that has no entry. The entries go from left to right.
 pub data Row<T: Owned> { default: T, entries: List<Entry<T>> }
 
-pub fn with_defaults<T: Owned + Copy>(
+internal fn with_defaults<T: Owned + Copy>(
   take filled_rows: List<List<Entry<T>>>,
   columns: Size,
   blank: T,
@@ -54,7 +54,7 @@ pub fn with_defaults<T: Owned + Copy>(
 }
 
 // Makes a row's commonest value its default. The blank wins a tie, and otherwise the leftmost does.
-pub fn with_default<T: Owned + Copy>(
+internal fn with_default<T: Owned + Copy>(
   take filled: List<Entry<T>>,
   columns: Size,
   blank: T,

@@ -8,7 +8,7 @@ import ./packed { Offset, Table, max_rows, no_owner }
 import ./vacancies { Vacancies }
 
 // The fullest rows go first, since they're the hardest to fit, and each goes as far left as it can.
-pub fn choose_offsets<T: Owned>(rows: [Row<T>], columns: ProofOnly<Size>) -> List<Offset> {
+internal fn choose_offsets<T: Owned>(rows: [Row<T>], columns: ProofOnly<Size>) -> List<Offset> {
   proved require every row in rows { row.is_valid(columns) }
   claim never panics
   claim result.size == rows.size
@@ -137,7 +137,7 @@ pub spec fn is_leftmost<T: Owned>(rows: [Row<T>], offsets: [Offset], row: Int) -
 }
 
 // Writes each row's entries at its offset.
-pub fn lay_out<T: Owned + Copy>(
+internal fn lay_out<T: Owned + Copy>(
   rows: [Row<T>],
   take offsets: List<Offset>,
   columns: Size,

@@ -44,7 +44,7 @@ pub fn Vacancies.occupy(edit self, slot: Int) {
 
 // A row's shape is the distance of each of its entries from its first. This returns the lowest slot
 // for the first entry that leaves them all in vacant slots.
-pub fn Vacancies.first_fit(edit self, shape: [Size]) -> Size {
+internal fn Vacancies.first_fit(edit self, shape: [Size]) -> Size {
   proved require shape.has(0)
   claim never panics
   claim @fits(shape, result)
