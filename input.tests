@@ -16,6 +16,16 @@ test "a cell outside the table is reported" {
     and at == Position { row, column }
 }
 
+test "of several cells outside the table, the first in the list is reported" {
+  cells = [cell(0, 0, "a"), cell(5, 5, "a"), cell(2, 0, "a")]
+  expect two_by_three(cells) fails :outside(Position { row: 5, column: 5 })
+  expect two_by_three(cells.reversed()) fails :outside(Position { row: 2, column: 0 })
+}
+
+test "bad dimensions are reported before a cell that's outside the table" {
+  expect into_rows(-1, 3, [cell(0, 9, "a")], (a, b) => a == b) fails :bad_dimensions
+}
+
 test "the conflict that's reported is the first in reading order" {
   cells = [cell(1, 0, "a"), cell(0, 2, "a"), cell(1, 0, "b"), cell(0, 2, "a"), cell(0, 2, "b")]
   expect two_by_three(cells) fails :conflict(Position { row: 0, column: 2 })
