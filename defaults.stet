@@ -9,6 +9,7 @@ import ./input {
 // A row holds its default in every column that has no entry. The entries go from left to right.
 pub data Row<T: Owned> { default: T, entries: List<Entry<T>> }
 
+// Chooses a default for each of the rows.
 internal fn with_defaults<T: Owned + Copy>(
   take filled_rows: List<List<Entry<T>>>,
   columns: Size,

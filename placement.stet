@@ -25,6 +25,7 @@ internal fn choose_offsets<T: Owned>(rows: [Row<T>], columns: ProofOnly<Size>) -
   order = fullest_first(rows)
   var offsets = List<Offset>.filled(rows.size, 0), vacant = Vacancies.new()
   for placed, row in order {
+    // The rows that have been placed have taken their slots, and no two of them meet.
     invariant every done in order[..placed] {
       every entry in rows[done].entries {
         0 <= offsets[done] + entry.column <= 1 << 57
@@ -43,6 +44,7 @@ internal fn choose_offsets<T: Owned>(rows: [Row<T>], columns: ProofOnly<Size>) -
       }
     }
 
+    // No other slot is taken, so a row fits at the end, and adds at most its width to the array.
     invariant every slot: Int {
       if vacant.is_taken(slot) {
         slot < placed * columns
@@ -50,6 +52,7 @@ internal fn choose_offsets<T: Owned>(rows: [Row<T>], columns: ProofOnly<Size>) -
       }
     }
 
+    // Further left, each would meet a row that was placed before it.
     invariant every j in 0..placed {
       if rows[order[j]].entries.first() is some(first) {
         every lower in -first.column..offsets[order[j]] {

@@ -3,7 +3,7 @@
 
 import bytes
 import json
-import ./proofs/order
+import ./proofs/order  // Its lemmas are proved for Ints, under every test.
 import ./sparsetable { Cell, Table, pack }
 
 pub fn pack_ints(rows: Int, columns: Int, cells: [Cell<Int>], blank: Int) -> Table<Int> {

@@ -5,10 +5,9 @@
 
 pub module
 
-import ./defaults { Row, is_commonest }
+import ./defaults { is_commonest }
 import ./input {
-  are_dimensions, has_column, has_conflict, has_stray, is_consistent, is_equivalence, is_filled,
-  is_ordered, stands_for,
+  are_dimensions, has_conflict, has_stray, is_consistent, is_equivalence, is_filled, stands_for,
 }
 import ./packed
 import ./placement { can_move_left, cells_of }

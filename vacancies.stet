@@ -29,6 +29,7 @@ pub fn Vacancies.new() -> Vacancies {
   Vacancies {}
 }
 
+// The slot is an Int, since a row that's nearly 2^56 columns wide may end past the largest Size.
 pub fn Vacancies.occupy(edit self, slot: Int) {
   require slot >= 0
   claim never panics

@@ -30,6 +30,8 @@ spec fn is_listed_in<T: Owned>(
   }
 }
 
+// Two such lists give each row the same entries once the blanks are dropped, and nothing after that
+// sees the lists.
 pub proof fn same_table_packs_alike<T: Owned + Copy>(
   rows: Int,
   columns: Int,
