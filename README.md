@@ -53,6 +53,8 @@ A `Table` is plain data, which you can save as JSON or bytes, or write out as a 
 
 A slot that no row uses has the owner -1, which is `no_owner`, and holds the blank.
 
+Saving keeps -0.0, the infinities and NaN, though not a NaN's sign or payload. JSON has NaN and the infinities as strings. An offset or a column count can be past 2^53, which JavaScript's `JSON.parse` would round. A program that saves a table of nested optionals, such as `Int??`, doesn't compile.
+
 ## Time and space
 The fullest rows are placed first, each as far left as it fits. That isn't always the smallest packing, and it can take quadratic time. So can choosing the default of a mostly filled row that has many distinct values and no majority.
 
@@ -68,12 +70,18 @@ These are from bench/main.stet, on random tables. A lookup took 7 to 30 ns.
 | 2,000 × 1,000,000 | 1,007,000 | 23,302,000 | 15 s |
 
 ## What's proved
-- In a table that `pack` returns, every listed cell reads back as its value and every other cell as the blank, or as something that your test calls equal to that.
-- `get` never panics, even on arrays that were loaded, and returns none just for a cell outside the table.
-- `pack` fails just if the dimensions are bad, or a cell is outside the table or has conflicting values. The position that it reports really has that fault.
+Of `pack`:
+- Every listed cell reads back as its value and every other cell as the blank, or as something that your test calls equal to that.
+- It fails just if the dimensions are bad, or a cell is outside the table or has conflicting values. The position that it reports really has that fault.
+- It always ends and never panics, as long as that's true of your test. It can still run out of memory.
+- No value is commoner in a row than the row's default, and no slot is spent on a value that's equal to its row's default.
+- There are at most `rows * columns` slots. The last is in use, an unused one holds the blank, and no row could be moved left into a gap.
+- Two lists that are both accepted give the very same arrays if they differ only in their order, in exact repeats or in which blanks they list. That leaves out a list that gives one cell two values which are equal but can be told apart.
 
-The proofs are checked for Ints and Texts under `==`, and for records under a test that ignores a field (proved.stet). Those about `pack` cover the calls that don't panic or run out of memory.
+Of a `Table`:
+- `get` takes constant time, doesn't allocate and never panics, even on arrays that were loaded. It returns none just for a cell outside the table.
+- A table of Ints, Texts, F64s or optional Ints reads back from JSON and from bytes as it was saved.
 
-**Checked on every call:** no two entries get the same slot. The search for gaps isn't proved, so `pack` would panic if it were wrong.
+**Where the proofs stop.** The code is generic, but a proof is for given types (proved.stet). Those of `pack` are for Ints under any test that's reflexive, symmetric and transitive. All but the one about order are also for Texts under `==`, F64s by their bits, and records under a test that ignores a field. They rest on what Stet's own library claims, as for its sort and its formats. The constant time is by Stet's count of steps.
 
-**Only tested:** that `pack` doesn't panic, that the order of the cells makes no difference, that each default is its row's commonest value, that rows take the first gap that fits, and that a saved table reads back. The tests compare the arrays with those of a slow, plain packer. That a lookup takes constant time isn't a claim, but `get` has no loop.
+**Only tested:** that the fullest rows are placed first, how ties between defaults or between rows are settled, which of a cell's equal values is used, which of several faults is reported, that arrays which are cut short or out of range are refused, and that a table can be packed in a `const`. The tests compare the arrays with those of a slow, plain packer. The times above are only measured.
