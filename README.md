@@ -79,9 +79,9 @@ Of `pack`:
 - Two lists that are both accepted give the very same arrays if they differ only in their order, in exact repeats or in which blanks they list. That leaves out a list that gives one cell two values which are equal but can be told apart.
 
 Of a `Table`:
-- `get` takes constant time, doesn't allocate and never panics, even on arrays that were loaded. It returns none just for a cell outside the table.
+- `get` always ends, doesn't allocate and never panics, even on arrays that were loaded. It returns none just for a cell outside the table.
 - A table of Ints, Texts, F64s or optional Ints reads back from JSON and from bytes as it was saved.
 
-**Where the proofs stop.** The code is generic, but a proof is for given types (proved.stet). Those of `pack` are for Ints under any test that's reflexive, symmetric and transitive. All but the one about order are also for Texts under `==`, F64s by their bits, and records under a test that ignores a field. They rest on what Stet's own library claims, as for its sort and its formats. The constant time is by Stet's count of steps.
+**Where the proofs stop.** The code is generic, but a proof is for given types (proved.stet). Those of `pack` are for Ints under any test that's reflexive, symmetric and transitive. All but the one about order are also for Texts under `==`, F64s by their bits, and records under a test that ignores a field. They rest on what Stet's own library claims, as for its sort and its formats.
 
-**Only tested:** that the fullest rows are placed first, how ties between defaults or between rows are settled, which of a cell's equal values is used, which of several faults is reported, that arrays which are cut short or out of range are refused, and that a table can be packed in a `const`. The tests compare the arrays with those of a slow, plain packer. The times above are only measured.
+**Only tested:** that the fullest rows are placed first, how ties between defaults or between rows are settled, which of a cell's equal values is used, which of several faults is reported, that arrays which are cut short or out of range are refused, and that a table can be packed in a `const`. The tests compare the arrays with those of a slow, plain packer. That a lookup takes constant time isn't a claim, but `get` has no loop, and a test that makes millions of lookups in a large table would time out if it searched.

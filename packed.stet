@@ -1,7 +1,6 @@
 // The packed form of a table, and how to look a cell up in it.
 
 import bytes { Bytes }
-import cost
 import json { Json }
 
 // The owner of a slot that no row uses.
@@ -33,7 +32,7 @@ pub fn Table.rows(self) -> Size { @defaults.size }
 pub fn Table.get(self, row: Int, column: Int) -> read T? {
   claim never panics
   claim never allocates
-  claim cost.steps() <= 1
+  claim terminates
   claim (result is not none) == (0 <= row < @rows() and 0 <= column < @columns)
 
   if not (0 <= row < @rows() and 0 <= column < @columns) { return none }

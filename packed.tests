@@ -50,3 +50,19 @@ test "saved arrays that would crash a lookup are refused" {
 
   expect json.try_decode<Table<Int>>(sound.replace(part, damaged)) is none
 }
+
+test "a lookup doesn't search the arrays" {
+  // A search of the slots, the rows or the columns for each lookup would take 10^11 steps.
+  size = 1_000_000
+  diagonal = Table {
+    columns: size,
+    defaults: List.filled(size, -1),
+    offsets: List<Offset>.filled(size, 0),
+    owners: List.filled_by(size, row => i32(row)),
+    values: List.filled_by(size, row => row),
+  }
+
+  for row in 0..size {
+    expect diagonal.get(row, row) == row and diagonal.get(row, (row + 1) % size) == -1
+  }
+}
