@@ -1,0 +1,27 @@
+# Reviews
+
+## 2027-01-06: an independent review
+I read the spec, the code and the claims, and called the package from another project.
+- **Values:** variants, records, optionals, tuples, Maps, stored functions, 10 MB texts and ten kinds of number or character. Most were also saved as JSON and as bytes.
+- **Sizes:** diagonal, banded, triangular, random and dense tables of up to 10 million cells, with each listed cell looked up. One cell was listed 5 million times.
+- **Builds:** the tests as JavaScript and as Wasm, three minutes of generated input, README.md's example, a table in a `const`, in a literal and inside a saved record, and an importer's release under `must not panic`.
+- **Guards:** no input can make one of the package's fail.
+
+`pack` and `get` gave no wrong answer.
+
+### Bug
+**README.md's way to read a table in another language gives wrong cells for a table of `u8`.** Pack a 2 × 3 `Table<u8>` whose blank is 0, with a 7 at row 0, column 1, and save it as JSON. Follow the formula in Python. Row 0 should be 0, 7, 0, since that's what the table held. It's "A", "B", "A", with no error. The JSON is `{"columns":3,"defaults":"AAA=","offsets":[-1,0],"owners":[0],"values":"Bw=="}`.
+
+### For the owner to decide
+The spec allows each of these, or doesn't say. The author named all but the last.
+
+| Case | What I saw | What could be done |
+|-|-|-|
+| A row's entries are far apart | Two cells that are 10^8 columns apart take 1.2 GB. At 2^56 apart, the program stops as out of memory, and `catch` doesn't see it. Empty rows take 55 bytes each, so the 2^31 that are allowed would need over 100 GB. | Give `pack` a limit on slots, and a failure for it. Today a caller can survive it by `tasks.isolated` with a memory limit. |
+| A cell is listed twice, with values that are equal but can be told apart | Under a test that ignores case, "Go" then "GO" stores "Go", and the reverse stores "GO". The spec says that order never matters. | Refuse every repeated cell, even a harmless one. The test alone can't tell the two cases apart. |
+| The test isn't exact | With `==` on floats and a blank of 0.0, a cell of -0.0 reads back as 0.0. A cell that's listed twice as NaN is a conflict. | Nothing, short of ignoring the user's test. README.md gives an exact one for floats. |
+| A saved table is damaged, but keeps its sizes | With an owner changed from 0 to 7 in a table of two rows, it loads, and a cell of 5 reads as 0. | Refuse an owner that isn't a row. Only a checksum would catch the rest, and that would rule out writing a table by hand. |
+| A row is over half full, and its values differ | 200,000 distinct values take 7 ms in a row of 400,000 columns, and 19 s in a row of 399,999. | Count only the values that could outnumber the blanks, which is quick unless the row is nearly full. For a full row, give up the exact commonest value, or ask for a hash. |
+| Many rows have a long run, and no two have the same shape | Row n has columns 0 to 999, and column 1,000 + n. 1,000 rows take 0.7 s, and 10,000 take 100 s. | Give up on a gap after some tries, which makes the arrays larger. |
+| Saving awkward values | A reader that holds numbers as floats rounds an offset past 2^53. Saving a `Table<Int??>` is refused as the program is built. | Nothing. Both come from Stet's formats. |
+| A large table in a `const` | The benchmark's parser table builds with 2,000 rows. With 4,000 or its full 7,000, the build stops at Stet's limit of a billion steps. | Save it as bytes and `embed` those, which builds in 0.5 s. README.md should say so. |
