@@ -45,11 +45,20 @@ The same table packs into the same arrays, whatever the order of its cells, and 
 ## The arrays
 `get(row, column)` returns a cell's value, or none if it's outside the table. `rows()` and `columns` are the dimensions.
 
-A `Table` is plain data, which you can save as JSON or bytes, or write out as a literal. To read it in another language:
+A `Table` is plain data, which you can save as JSON or bytes, or write out as a literal. Another language needs only a few lines to read it. In Python, for a cell that's inside the table:
 
-    slot = offsets[row] + column     (an offset may be negative)
-    cell = values[slot]              if 0 <= slot < size of owners, and owners[slot] == row
-           defaults[row]             otherwise
+```python
+import json
+
+def load(text):
+    return json.loads(text)
+
+def get(table, row, column):
+    slot = table["offsets"][row] + column  # An offset may be negative.
+    if 0 <= slot < len(table["owners"]) and table["owners"][slot] == row:
+        return table["values"][slot]
+    return table["defaults"][row]
+```
 
 A slot that no row uses has the owner -1, which is `no_owner`, and holds the blank.
 
