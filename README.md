@@ -48,10 +48,14 @@ The same table packs into the same arrays, whatever the order of its cells, and 
 A `Table` is plain data, which you can save as JSON or bytes, or write out as a literal. Another language needs only a few lines to read it. In Python, for a cell that's inside the table:
 
 ```python
-import json
+import base64, json
 
 def load(text):
-    return json.loads(text)
+    table = json.loads(text)
+    if len(table["defaults"]) != len(table["offsets"]):  # It's a Table<u8>, in base64.
+        table["defaults"] = base64.b64decode(table["defaults"])
+        table["values"] = base64.b64decode(table["values"])
+    return table
 
 def get(table, row, column):
     slot = table["offsets"][row] + column  # An offset may be negative.
@@ -62,7 +66,12 @@ def get(table, row, column):
 
 A slot that no row uses has the owner -1, which is `no_owner`, and holds the blank.
 
-Saving keeps -0.0, the infinities and NaN, though not a NaN's sign or payload. JSON has NaN and the infinities as strings. An offset or a column count can be past 2^53, which JavaScript's `JSON.parse` would round. A program that saves a table of nested optionals, such as `Int??`, doesn't compile.
+Saving keeps -0.0, the infinities and NaN, though not a NaN's sign or payload. A program that saves a table of nested optionals, such as `Int??`, doesn't compile.
+
+If you read the JSON in another language:
+- `defaults` and `values` are base64 strings in a `Table<u8>`, so decode them before you index them. In a `Table<Ascii>` they're plain strings, with a character for each value.
+- NaN and the infinities are strings. `stet doc BYTES.values` says how other types are written.
+- An offset or a column count can be past 2^53, which JavaScript's `JSON.parse` would round.
 
 ## Time and space
 The fullest rows are placed first, each as far left as it fits. That isn't always the smallest packing, and it can take quadratic time. So can choosing the default of a mostly filled row that has many distinct values and no majority.
