@@ -27,7 +27,7 @@ fn main() {
 }
 ```
 
-demo/main.stet is a longer example, which packs its table in a `const` as the program is built.
+demo/main.stet is a longer example, which packs its table in a `const` as the program is built. Stet limits the work that a constant may take, which the benchmark's parser table exceeds somewhere between 2,000 and 4,000 rows. Save a larger table as bytes, and `embed` those.
 
 ## Packing
 `pack(rows, columns, cells, blank, equal)` takes values of any type that can be copied and holds no borrows. Rows and columns count from 0.
@@ -66,6 +66,8 @@ def get(table, row, column):
 
 A slot that no row uses has the owner -1, which is `no_owner`, and holds the blank.
 
+Loading refuses arrays whose sizes don't match, or whose column count or offsets are out of range. A table with other damage, even an owner that isn't a row, loads and may give wrong cells.
+
 Saving keeps -0.0, the infinities and NaN, though not a NaN's sign or payload. A program that saves a table of nested optionals, such as `Int??`, doesn't compile.
 
 If you read the JSON in another language:
@@ -74,7 +76,7 @@ If you read the JSON in another language:
 - An offset or a column count can be past 2^53, which JavaScript's `JSON.parse` would round.
 
 ## Time and space
-The fullest rows are placed first, each as far left as it fits. That isn't always the smallest packing, and it can take quadratic time. So can choosing the default of a mostly filled row that has many distinct values and no majority.
+The fullest rows are placed first, each as far left as it fits. That isn't always the smallest packing, and it can take quadratic time. So can choosing the default of a row that's over half full, and has many distinct values and no majority. One with 200,000 of them takes about 20 s.
 
 Memory grows with the rows, the listed cells and the slots. A row needs slots from its first entry to its last, so two entries that are billions of columns apart can run the program out of memory. There are never more than `rows * columns` slots, so limit the dimensions if they come from outside.
 

@@ -12,6 +12,8 @@ I read the spec, the code and the claims, and called the package from another pr
 ### Bug
 **README.md's way to read a table in another language gives wrong cells for a table of `u8`.** Pack a 2 × 3 `Table<u8>` whose blank is 0, with a 7 at row 0, column 1, and save it as JSON. Follow the formula in Python. Row 0 should be 0, 7, 0, since that's what the table held. It's "A", "B", "A", with no error. The JSON is `{"columns":3,"defaults":"AAA=","offsets":[-1,0],"owners":[0],"values":"Bw=="}`.
 
+Fixed: README.md's reader now decodes the base64, and test/reader.sh runs it.
+
 ### For the owner to decide
 The spec allows each of these, or doesn't say. The author named all but the last.
 
@@ -24,4 +26,4 @@ The spec allows each of these, or doesn't say. The author named all but the last
 | A row is over half full, and its values differ | 200,000 distinct values take 7 ms in a row of 400,000 columns, and 19 s in a row of 399,999. | Count only the values that could outnumber the blanks, which is quick unless the row is nearly full. For a full row, give up the exact commonest value, or ask for a hash. |
 | Many rows have a long run, and no two have the same shape | Row n has columns 0 to 999, and column 1,000 + n. 1,000 rows take 0.7 s, and 10,000 take 100 s. | Give up on a gap after some tries, which makes the arrays larger. |
 | Saving awkward values | A reader that holds numbers as floats rounds an offset past 2^53. Saving a `Table<Int??>` is refused as the program is built. | Nothing. Both come from Stet's formats. |
-| A large table in a `const` | The benchmark's parser table builds with 2,000 rows. With 4,000 or its full 7,000, the build stops at Stet's limit of a billion steps. | Save it as bytes and `embed` those, which builds in 0.5 s. README.md should say so. |
+| A large table in a `const` | The benchmark's parser table builds with 2,000 rows. With 4,000 or its full 7,000, the build stops at Stet's limit of a billion steps. | Save it as bytes and `embed` those, which builds in 0.5 s. README.md now says so. |
