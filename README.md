@@ -92,16 +92,26 @@ These are from bench/main.stet, on random tables. A lookup took 7 to 30 ns.
 ## What's proved
 Of `pack`:
 - Every listed cell reads back as its value and every other cell as the blank, or as something that your test calls equal to that.
-- It fails just if the dimensions are bad, or a cell is outside the table or has conflicting values. The position that it reports really has that fault.
+- It fails if the dimensions are bad, or a cell is outside the table or has conflicting values, and for no other reason. The position that it reports really has that fault.
 - It always ends and never panics, as long as that's true of your test. It can still run out of memory.
 - No value is commoner in a row than the row's default, and no slot is spent on a value that's equal to its row's default.
 - There are at most `rows * columns` slots. The last is in use, an unused one holds the blank, and no row could be moved left into a gap.
-- Two lists that are both accepted give the very same arrays if they differ only in their order, in exact repeats or in which blanks they list. That leaves out a list that gives one cell two values which are equal but can be told apart.
+- Reordering the cells, repeating one exactly, or listing more or fewer blanks gives the very same arrays. That isn't so if one cell is listed with two different values that your test calls equal.
 
 Of a `Table`:
-- `get` always ends, doesn't allocate and never panics, even on arrays that were loaded. It returns none just for a cell outside the table.
-- A table of Ints, Texts, F64s or optional Ints reads back from JSON and from bytes as it was saved.
+- `get` always ends and never panics, even on arrays that were loaded. It returns none for a cell outside the table, and for no other. The compiler also checks that it doesn't allocate, though not in your own build or in JavaScript.
+- A table of Ints, Texts, F64s or optional Ints that Stet saves as JSON or bytes reads back in Stet as it was.
 
-**Where the proofs stop.** The code is generic, but a proof is for given types (proved.stet). Those of `pack` are for Ints under any test that's reflexive, symmetric and transitive. All but the one about order are also for Texts under `==`, F64s by their bits, and records under a test that ignores a field. They rest on what Stet's own library claims, as for its sort and its formats.
+**Where the proofs stop.** The code is generic, but each proof is for given types, which are in proved.stet:
+- The rules of `pack` and `get` are proved for Ints, under any test that's reflexive, symmetric and transitive.
+- All but the one about order are also proved for Texts under `==`, F64s by their bits, and a record under a test that ignores a field.
 
-**Only tested:** that the fullest rows are placed first, how ties between defaults or between rows are settled, which of a cell's equal values is used, which of several faults is reported, that arrays which are cut short or out of range are refused, and that a table can be packed in a `const`. The tests compare the arrays with those of a slow, plain packer. That a lookup takes constant time isn't a claim, but `get` has no loop, and a test that makes millions of lookups in a large table would time out if it searched.
+They rest on what Stet's own library claims, as for its sort and its formats.
+
+**Only tested:**
+- A lookup takes constant time. `get` has no loop, and a test of millions of lookups would time out if it searched.
+- The fullest rows are placed first. This, and how ties between defaults or between rows are settled, is compared with a slow, plain packer.
+- Which of a cell's equal values is used, and which of several faults is reported.
+- Loading refuses a file that's cut short, arrays whose sizes don't match, and a column count or an offset that's out of range.
+- The Python above reads every cell of a saved table.
+- A small table can be packed in a `const`.
