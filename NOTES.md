@@ -1,24 +1,45 @@
 # Notes
 
 ## Open questions
-- **What does "exactly" mean if the equality test calls different values equal,** as one that ignores case does? We take the test at its word: a lookup may give any value that it calls equal to the cell's. For exact answers, pass an exact test.
-- **Is a cell that's given twice with equal values a conflict?** We accept it, since it has only one meaning, and use the first. So if the two values are equal by the test but can be told apart, their order may decide which of them is stored. That's the only way in which the order of the cells can show in a packed table.
-- **Should a valid table that needs more memory than there is be a failure?** A row takes slots from its first entry to its last, so two entries can be enough, and so can billions of empty rows. The spec gives no limit, so we set none, and `pack` runs out of memory. That's the one exception to rule 4.
-- **Should loading notice more damage?** Today it only refuses arrays that could crash a lookup. It could also refuse an owner that isn't a row, but the rest needs a checksum.
-- **Should a table of `u8` be saved in JSON as lists of numbers?** We keep Stet's own form for such a list, which is base64. A reader in another language has to decode it.
-- **Is it worth larger arrays to pack every table quickly?** The spec allows quadratic time, so we always find the commonest value and the first gap. REVIEWS.md has two kinds of table for which that's slow.
+None.
 
 ## Rules that must always hold
-1. Looking up a cell gives what my table held there, blanks included, and never another row's entry.
-2. A lookup takes constant time and never crashes. Outside the table it gives nothing, and not a default.
-3. The same table packs into the same arrays, whatever order I give its cells in.
-4. A cell that's outside the table, or that has two different values, is reported and never silently dropped. A table with neither is packed.
-5. A row's commonest value takes no slots, and its other entries go into the gaps that other rows leave.
-6. Arrays that I saved or embedded answer as the table that I packed did.
+Of both ways to pack:
+1. A lookup takes constant time and never crashes. Outside the table it gives nothing, and not a default.
+2. The same listed cells pack into the same arrays, whatever order I give them in.
+3. A cell that's outside the table, or that has two different values, is reported and never silently dropped. A table with neither is packed.
+4. Arrays that I saved or embedded answer as the table that I packed did, even if I saved them with an earlier version.
+
+Of an ordinary table:
+
+5. Looking up a cell gives what my table held there, blanks included, and never another row's entry. Listing a blank is the same as leaving it out.
+6. A row's commonest value takes no slots, and its other entries go into the gaps that other rows leave.
+
+Of a compact table:
+
+7. Every cell that I listed reads back, blanks included. Any other cell reads as the blank, or as a value that I listed in that same row and allowed to spread.
+8. Rows with the same entries never take slots twice, and sharing never changes what a cell reads as.
 
 ## Other rules
-- If values tie for a row's default, the blank wins, and otherwise the leftmost does.
-- A cell whose value is equal to the blank is packed as if it had been left out.
+The owner has settled these, for both ways:
+- The equality test is taken at its word, in the rules above too. A lookup may give any value that it calls equal to the cell's.
+- A cell may be repeated with equal values, and the first is used. If they can be told apart, their order may decide which is stored. That's the one exception to rule 2.
+- There's no limit on slots. Two entries that are far apart can run the program out of memory, and so can billions of empty rows. That's the one exception to rule 3.
+- Loading only refuses arrays that could crash a lookup. Other damage may give wrong cells.
+- A table of `u8` is saved in JSON with its lists in base64, which a reader in another language has to decode.
+- Small arrays matter more than quick packing, so the best default, the first gap and every row that can share are always found. REVIEWS.md has two kinds of table for which that's slow.
+
+Also for both ways:
+- If values tie for a row's default, the blank wins, and otherwise the one that's listed furthest left does.
 - Rows that are equally full are placed from the top down. A row with no entries has the offset 0.
 - Only one fault is reported: bad dimensions, or else the first cell in the list that's outside the table, or else the first conflict in reading order.
 - Listing a cell both as the blank and as another value is a conflict.
+
+For an ordinary table:
+- A cell whose value is equal to the blank is packed as if it had been left out.
+
+For a compact table:
+- An unlisted cell reads as its row's default if that may spread, and otherwise as the blank.
+- A row's entries are its cells that don't read as its default. The default is the blank or a value that's listed in the row, whichever leaves the fewest entries, even if it can't spread.
+- Rows whose entries are in the same columns, with equal values, use one set of slots, even if their defaults differ. The topmost supplies the values, and the set is placed as that row would be.
+- A listed value that's equal to the blank counts as a listed blank. Under a default that can't spread it's stored as the blank itself, as in an ordinary table.
