@@ -1,3 +1,5 @@
+import codec
+
 // Three rows, of which the first two interleave and the last has no entries:
 //
 //     . a . b
@@ -35,6 +37,12 @@ test "its JSON is just the arrays" {
   expect json.encode(sample())
     == `{"columns":4,"defaults":[".","x","."],"offsets":[-1,1,0],"owners":[0,1,0,-1],`
       + `"values":["a","c","b","unused"]}`
+}
+
+test "bytes that an earlier version saved still load, and are still what's written" {
+  hex = "8526221e3d78527c788f9063412e4178412eec03ff0100ec04000100ff6441614163416246756e7573656404"
+  saved = codec.from_hex(hex) else panic("that isn't hex")
+  expect bytes.try_decode<Table<Text>>(saved) == sample() and bytes.encode(sample()) == saved
 }
 
 test "saved arrays that would crash a lookup are refused" {

@@ -5,6 +5,7 @@
 
 pub module
 
+import ./compact
 import ./defaults { is_commonest }
 import ./input {
   are_dimensions, has_conflict, has_stray, is_consistent, is_equivalence, is_filled, stands_for,
@@ -14,11 +15,12 @@ import ./placement { can_move_left, cells_of }
 
 pub type Cell<T: Owned> = input.Cell<T>
 pub type Table<T: Owned> = packed.Table<T>
+pub type CompactTable<T: Owned> = compact.CompactTable<T>
 pub type Offset = packed.Offset
 pub type PackError = input.PackError
 pub type Position = input.Position
 
-// What a Table's `owners` has for a slot that no row uses.
+// What a Table's `owners`, or a CompactTable's `slot_sets`, has for a slot that no row uses.
 pub const no_owner: i32 = packed.no_owner
 
 // Packs a table that has the given cells, in any order, and `blank` in all the others.
