@@ -94,6 +94,38 @@ internal fn with_default<T: Owned + Copy>(
   all_but(cells, filled[winner].value, equal)
 }
 
+// Chooses a default for a row of a compact table, whose unlisted cells read as the default if that
+// may spread. It's the value that leaves the fewest entries. The blank wins a tie, and otherwise
+// the leftmost does.
+internal fn with_compact_default<T: Owned + Copy>(
+  listed: [Entry<T>],
+  columns: Size,
+  blank: T,
+  equal: pure fn(T, T) -> Bool,
+  may_spread: pure fn(T) -> Bool,
+) -> Row<T> {
+  // The blank and the values that may spread all cover the unlisted cells, so the best of them is
+  // the one that's listed most.
+  filled = listed.filter(entry => not equal(entry.value, blank))
+  spreading = filled.filter(entry => may_spread(entry.value))
+  (default, first_column) = match commonest(spreading, listed.size - filled.size, equal) {
+    some(at) => (spreading[at].value, Int(spreading[at].column))
+    none => (blank, -1)
+  }
+
+  covering = Row { default, entries: listed.filter(entry => not equal(entry.value, default)) }
+
+  // Any other value has to be listed in as many cells as that one covers. At least half of the row
+  // is then listed, so it's cheap to write it out.
+  fixed = filled.filter(entry => not may_spread(entry.value))
+  at = commonest(fixed, columns - covering.entries.size - 1, equal) else return covering
+  rival = all_but(written_out(filled, columns, blank), fixed[at].value, equal)
+  is_better = rival.entries.size < covering.entries.size
+    or (rival.entries.size == covering.entries.size and fixed[at].column < first_column)
+
+  if is_better { rival } else { covering }
+}
+
 fn written_out<T: Owned + Copy>(filled: [Entry<T>], columns: Size, blank: T) -> List<T> {
   proved require is_ordered(filled), every entry in filled { entry.column < columns }
   claim result.size == columns

@@ -1,13 +1,27 @@
 // Takes a row with a character for each cell, where "." is the blank and " " is a cell that wasn't
 // given. Returns its default, and a picture of the entries that are stored.
 fn split(picture: Str) -> (Text, Text) {
-  var filled = List<Entry<u8>>()
+  drawn(with_default(listed_in(picture), picture.size, '.', (a, b) => a == b), picture.size)
+}
+
+// The same for a compact table, in which the digits may spread.
+fn split_compact(picture: Str) -> (Text, Text) {
+  listed = listed_in(picture)
+  row = with_compact_default(listed, picture.size, '.', (a, b) => a == b, a => a.is_digit())
+  drawn(row, picture.size)
+}
+
+fn listed_in(picture: Str) -> List<Entry<u8>> {
+  var listed = List<Entry<u8>>()
   for column, value in picture.bytes {
-    if value != ' ' { filled.push(Entry { column, value }) }
+    if value != ' ' { listed.push(Entry { column, value }) }
   }
 
-  row = with_default(filled, picture.size, '.', (a, b) => a == b)
-  var stored = List.filled(picture.size, u8('_'))
+  listed
+}
+
+fn drawn(row: Row<u8>, columns: Size) -> (Text, Text) {
+  var stored = List.filled(columns, u8('_'))
   for entry in row.entries { stored[entry.column] = entry.value }
   ("{Char(row.default)}", stored.utf8_lossy())
 }
@@ -47,4 +61,36 @@ test "a long row that's mostly one value doesn't take quadratic time" {
   filled = List.filled_by(500_000, column => Entry { column, value: min(column, 200_000) })
   row = with_default(filled, 500_000, -1, (a, b) => a == b)
   expect row.default == 200_000 and row.entries.size == 200_000
+}
+
+test "a value that may spread covers the unlisted cells, but not a listed blank" {
+  expect split_compact("a 1   ") == ("1", "a_____")
+  expect split_compact("1.1 a") == ("1", "_.__a")
+  expect split_compact("1 22  ") == ("2", "1_____")
+}
+
+test "a value that can't spread may be the default, and the unlisted cells then need entries" {
+  expect split_compact("aaaa1 ") == ("a", "____1.")
+  expect split_compact("aaa  ") == ("a", "___..")
+  expect split_compact("aa   ") == (".", "aa___")
+}
+
+test "in a compact row, the blank wins a tie" {
+  expect split_compact("1.   ") == (".", "1____")
+  expect split_compact("aa. ") == (".", "aa__")
+  expect split_compact("a.") == (".", "a_")
+  expect split_compact("") == (".", "")
+}
+
+test "in a compact row, the leftmost wins any other tie, whether or not it may spread" {
+  expect split_compact("2112 ") == ("2", "_11__")
+  expect split_compact("baab ") == ("b", "_aa_.")
+  expect split_compact("aaa1  ") == ("a", "___1..")
+  expect split_compact("1aaa  ") == ("1", "_aaa__")
+}
+
+test "a wide row of distinct values that can't spread doesn't take quadratic time" {
+  listed = List.filled_by(200_000, column => Entry { column, value: column })
+  row = with_compact_default(listed, 1 << 56, -1, (a, b) => a == b, value => value == 7)
+  expect row.default == 7 and row.entries.size == 199_999
 }
