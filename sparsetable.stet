@@ -2,6 +2,8 @@
 //
 // Each row's commonest value becomes its default, and its other entries slide into the gaps of one
 // array that all the rows share. Looking up a cell takes constant time.
+//
+// `pack_compact` takes fewer slots, by letting some values spread and rows share their entries.
 
 pub module
 
@@ -12,6 +14,7 @@ import ./input {
 }
 import ./packed
 import ./placement { can_move_left, cells_of }
+import ./sharing
 
 pub type Cell<T: Owned> = input.Cell<T>
 pub type Table<T: Owned> = packed.Table<T>
@@ -126,4 +129,25 @@ pub fn pack<T: Owned + Copy>(
   }
 
   laid_out
+}
+
+// Packs a table as a parser generator does. It takes what `pack` takes, and fails as that does.
+//
+// A listed cell never changes, even if it's listed as the blank. Any other reads as its row's
+// default if `may_spread` allows that value, and otherwise as the blank. `may_spread` should agree
+// on equal values. Rows that have the same entries share their slots.
+pub fn pack_compact<T: Owned + Copy>(
+  rows: Int,
+  columns: Int,
+  cells: [Cell<T>],
+  blank: T,
+  equal: pure fn(T, T) -> Bool,
+  may_spread: pure fn(T) -> Bool,
+) -> CompactTable<T> fails PackError {
+  listed_rows = input.into_rows(rows, columns, cells, equal)
+  reduced = listed_rows.map(listed => {
+    defaults.with_compact_default(listed, columns, blank, equal, may_spread)
+  })
+
+  sharing.lay_out_shared(reduced, columns, blank, equal)
 }

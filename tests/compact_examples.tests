@@ -1,0 +1,155 @@
+// Compact tables whose packing was worked out by hand. Each row is written out from column 0. A dot
+// is a cell that isn't listed, "e" is the blank, and the values that begin with "r" may spread.
+
+import bytes
+import json
+import sparsetable { Cell, CompactTable, Position, no_owner, pack, pack_compact }
+
+fn cells_in(lines: [Str]) -> List<Cell<Text>> {
+  var cells = List<Cell<Text>>()
+  for row, line in lines {
+    for column, value in line.words().list() {
+      if value != "." { cells.push(Cell { row, column, value }) }
+    }
+  }
+
+  cells
+}
+
+fn pack_actions(rows: Int, columns: Int, cells: [Cell<Text>]) -> CompactTable<Text> {
+  pack_compact(rows, columns, cells, "e", (a, b) => a == b, value => value.starts_with("r"))
+}
+
+fn pack_lines(lines: [Str]) -> CompactTable<Text> {
+  pack_actions(lines.size, lines[0].words().count(), cells_in(lines))
+}
+
+fn lines_of(packed: CompactTable<Text>) -> List<Text> {
+  List.filled_by(packed.rows(), row => {
+    List.filled_by(packed.columns, column => "{packed.get(row, column) else "outside"}").join(" ")
+  })
+}
+
+// The values in the slots, with "_" for each that isn't used.
+fn slots_of(packed: CompactTable<Text>) -> Text {
+  List
+    .filled_by(packed.values.size, slot => {
+      if packed.slot_sets[slot] == no_owner { "_" } else { "{packed.values[slot]}" }
+    })
+    .join(" ")
+}
+
+test "reductions spread into the unlisted cells, and shifts don't" {
+  packed = pack_lines(["s1 r1 . r1 .", ". . r2 . .", ". s2 . s2 .", ". . . . ."])
+  expect lines_of(packed) == ["s1 r1 r1 r1 r1", "r2 r2 r2 r2 r2", "e s2 e s2 e", "e e e e e"]
+  expect slots_of(packed) == "s2 s1 s2"
+  expect packed.get(4, 0) is none and packed.get(-1, 0) is none and packed.get(0, 5) is none
+}
+
+test "a listed blank is kept, and the blank wins a tie" {
+  (listed, found, slots) = each(
+    ("r1 . r1 . s1", "r1 r1 r1 r1 s1", "s1"),
+    ("r1 e r1 . s1", "r1 e r1 r1 s1", "e _ _ s1"),
+    ("r1 e . . .", "r1 e e e e", "r1"),
+  )
+
+  packed = pack_lines([listed])
+  expect lines_of(packed) == [found] and slots_of(packed) == slots
+}
+
+test "the leftmost value wins any other tie" {
+  (listed, default, found, slots) = each(
+    ("r2 r1 r1 r2 .", "r2", "r2 r1 r1 r2 r2", "r1 r1"),
+    ("s1 s1 s1 r1 . .", "s1", "s1 s1 s1 r1 e e", "r1 e e"),
+    ("r1 s1 s1 s1 . .", "r1", "r1 s1 s1 s1 r1 r1", "s1 s1 s1"),
+  )
+
+  packed = pack_lines([listed])
+  expect packed.defaults == [default] and lines_of(packed) == [found] and slots_of(packed) == slots
+}
+
+test "rows with the same entries share their slots, even if their defaults differ" {
+  cells = cells_in(["s1 . s2 r1", "s1 r2 s2 .", "s1 . s2 .", "s1 . s3 .", ". s1 . s2"])
+  found: List<Text> = ["s1 r1 s2 r1", "s1 r2 s2 r2", "s1 e s2 e", "s1 e s3 e", "e s1 e s2"]
+  packed = pack_actions(5, 4, cells)
+  expect lines_of(packed) == found
+  expect packed.row_sets == [0, 0, 0, 3, 4] and slots_of(packed) == "s1 s1 s2 s3 s1 _ s2"
+  expect pack(5, 4, cells, "e", (a, b) => a == b).values.size == 14
+  expect pack_actions(5, 4, cells.reversed()) == packed
+
+  expect lines_of(json.decode<CompactTable<Text>>(json.encode(packed))) == found
+  expect bytes.try_decode<CompactTable<Text>>(bytes.encode(packed)) == packed
+}
+
+test "if nothing may spread, sharing is the only saving" {
+  cells = cells_in(["s1 . r1 .", "s1 . r1 .", ". r2 r2 r2"])
+  packed = pack_compact(3, 4, cells, "e", (a, b) => a == b, _ => false)
+  expect lines_of(packed) == ["s1 e r1 e", "s1 e r1 e", "e r2 r2 r2"]
+  expect slots_of(packed) == "s1 e r1"
+  expect pack(3, 4, cells, "e", (a, b) => a == b).values.size == 5
+}
+
+fn pack_ignoring_case(lines: [Str]) -> CompactTable<Text> {
+  pack_compact(
+    lines.size,
+    lines[0].words().count(),
+    cells_in(lines),
+    "e",
+    (a, b) => a.equals_no_case_ascii(b),
+    value => value.lower_ascii().starts_with("r"),
+  )
+}
+
+test "the topmost of the rows that share supplies the values" {
+  packed = pack_ignoring_case([". s1 . .", ". S1 . r1"])
+  expect slots_of(packed) == "s1" and lines_of(packed) == ["e s1 e e", "r1 s1 r1 r1"]
+}
+
+test "a value that's equal to the blank counts as a listed blank" {
+  packed = pack_ignoring_case(["r1 E . .", "r1 R1 E .", "s1 s1 s1 E"])
+  expect lines_of(packed) == ["r1 e e e", "r1 r1 E r1", "s1 s1 s1 e"]
+}
+
+test "faults are reported as they are for an ordinary table" {
+  both = cells_in([". r1 ."]) + cells_in([". e ."])
+  expect pack_actions(2, 3, both) fails :conflict(Position { row: 0, column: 1 })
+  expect pack_actions(2, 3, cells_in([".", ".", "r1"])) fails :outside(Position {
+    row: 2,
+    column: 0,
+  })
+
+  expect pack_actions(each(-1, (1 << 31) + 1), 3, []) fails :bad_dimensions
+}
+
+test "a compact table with no cells has no slots" {
+  (rows, columns) = each((0, 0), (0, 3), (3, 0), (3, 3))
+  packed = pack_actions(rows, columns, [])
+  expect packed.rows() == rows and packed.columns == columns and packed.values.is_empty()
+}
+
+test "a value spreads across the widest row at no cost" {
+  last = (1 << 56) - 1
+  var cells = cells_in([". r1"])
+  cells.push(Cell { row: 0, column: last, value: "s1" })
+  packed = pack_actions(1, last + 1, cells)
+  expect slots_of(packed) == "s1" and packed.get(0, last) == "s1" and packed.get(0, 0) == "r1"
+}
+
+test "a parser's table of 210,000 cells takes 1,000 slots" {
+  var cells = List<Cell<Text>>()
+  for row in 0..7_000 {
+    for column in 0..200 by 10 { cells.push(Cell { row, column, value: "s{row % 50}" }) }
+    for column in 540..550 { cells.push(Cell { row, column, value: "r{row}" }) }
+  }
+
+  packed = pack_actions(7_000, 550, cells)
+  expect cells.size == 210_000 and packed.values.size == 1_000
+  expect not packed.slot_sets.has(no_owner)
+  expect packed.get(6_999, 1) == "r6999" and packed.get(6_999, 190) == "s49"
+}
+
+const embedded: CompactTable<Text> = pack_lines(["s1 r1 .", "s1 . ."])
+
+test "a compact table can be packed as the program is built" {
+  expect lines_of(embedded) == ["s1 r1 r1", "s1 e e"] and slots_of(embedded) == "s1"
+}
