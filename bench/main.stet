@@ -1,7 +1,7 @@
 // Times packing and lookups on large random tables, and checks the answers.
 
 import random
-import sparsetable { Cell, pack }
+import sparsetable { Cell, pack, pack_compact }
 
 // In each row, up to `most_filled` cells are picked at random and given one of `kinds` values. If
 // there's a background, all the other cells are given that.
@@ -67,6 +67,27 @@ fn measure(shape: Shape) {
   _ = Stdout.flush()
 }
 
+// The even values may spread.
+fn measure_compact(shape: Shape) {
+  cells = random_cells(shape)
+  started = Clock.monotonic()
+  packed = pack_compact(shape.rows, shape.columns, cells, 0, (a, b) => a == b, a => a % 2 == 0)
+  was_packed = Clock.monotonic()
+  for cell in cells {
+    if packed.get(cell.row, cell.column) != cell.value { panic("a lookup was wrong") }
+  }
+
+  lookup_ns = (Clock.monotonic() - was_packed).micros() * 1_000 / cells.size
+  Console.print(
+    "  compact: {packed.values.size} slots, packed in {(was_packed - started).ms()} ms, "
+      + "{lookup_ns} ns a lookup"
+  )
+  _ = Stdout.flush()
+}
+
 fn main() {
-  for shape in shapes { measure(shape) }
+  for shape in shapes {
+    measure(shape)
+    measure_compact(shape)
+  }
 }

@@ -1,0 +1,56 @@
+// Packs tables the size of a large parser's, of the kinds that are slowest to pack compactly, and
+// checks the time and every listed cell.
+
+import random
+import sparsetable { Cell, pack_compact }
+
+const rows = 7_000
+const columns = 550
+
+type Kind =
+  | scattered  // Each row has its own columns, so placing them is the slow part.
+  | alike      // The rows have the same columns, and only differ in their last entry.
+  | distinct   // The rows have the same columns, and no value in common.
+  | full       // A few rows are full, and have no value twice.
+
+// A reduction if the choice is even, and otherwise a shift.
+fn action(choice: Int, number: Int) -> Text {
+  if choice % 2 == 0 { "r{number}" } else { "s{number}" }
+}
+
+fn cells_of(kind: Kind) -> List<Cell<Text>> {
+  var rng = random.new(1), cells = List<Cell<Text>>()
+  for row in 0..rows {
+    for column in 0..columns {
+      value: Text? = match kind {
+        :scattered => if rng.below(19) == 0 { action(column, rng.below(rows)) } else { none }
+        :alike => if column % 19 == 0 { "s{if column == 532 { row } else { 0 }}" } else { none }
+        :distinct => if column % 19 == 0 { "s{row * columns + column}" } else { none }
+        :full => if row % 19 == 0 { action(row, column) } else { none }
+      }
+
+      if value is some(listed) { cells.push(Cell { row, column, value: listed }) }
+    }
+  }
+
+  rng.shuffle(edit cells)
+  cells
+}
+
+fn main() {
+  for kind in Kind.all {
+    cells = cells_of(kind)
+    started = Clock.monotonic()
+    packed = pack_compact(rows, columns, cells, "e", (a, b) => a == b, a => a.starts_with("r"))
+    took = Clock.monotonic() - started
+    Console.print("{kind.name}: {cells.size} cells, {packed.values.size} slots, {took.ms()} ms")
+
+    if cells.size < 200_000 { panic("the table is too small") }
+
+    // The slowest takes about a second here, unoptimized. The rest is room for a busy machine.
+    if took > 8s { panic("packing took more than a few seconds") }
+    for cell in cells {
+      if packed.get(cell.row, cell.column) != cell.value { panic("a lookup was wrong") }
+    }
+  }
+}
