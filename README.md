@@ -1,5 +1,5 @@
 # sparsetable
-A Stet package that packs a sparse two-dimensional table into flat arrays, such as a parser's action table or a game's terrain rules. Each row's commonest value becomes its default, and its other entries slide into the gaps of one array that all the rows share. A lookup takes constant time.
+A Stet package that packs a sparse two-dimensional table into flat arrays, such as a parser's action table or a game's terrain rules. Each row's commonest value becomes its default, and its other entries slide into the gaps of one array that all the rows share. A lookup takes constant time. There's also a [compact way](#compact-tables) to pack, which suits a parser.
 
 Add it to your project with `stet add PATH/TO/THIS/FOLDER local/sparsetable`, and then:
 
@@ -41,6 +41,67 @@ The same table packs into the same arrays, whatever the order of its cells, and 
 | `:bad_dimensions` | There aren't from 0 to 2^31 rows, and from 0 to 2^56 columns. |
 | `:outside(position)` | A cell isn't in the table. |
 | `:conflict(position)` | A cell is listed with two values that aren't equal. |
+
+## Compact tables
+A parser may reduce where it would have reported an error, and many of its states have the same shifts. `pack_compact(rows, columns, cells, blank, equal, may_spread)` makes use of both. `may_spread` says whether a value may spread into cells that you didn't list, and should agree on equal values.
+
+```stet
+import local/sparsetable { Cell, CompactTable }
+
+// The grammar is S -> ( S ) | x. A reduction says how many states it pops.
+type Action = error | shift(Int) | reduce(Int) | accept
+const tokens = "()x"  // Each has a column, and column 3 is the end of the text.
+
+fn pack_actions() -> CompactTable<Action> {
+  states: List<List<(Int, Action)>> = [
+    [(0, :shift(2)), (2, :shift(3))],
+    [(3, :accept)],
+    [(0, :shift(2)), (2, :shift(3))],  // This shares the slots of state 0.
+    [(1, :reduce(1)), (3, :reduce(1))],  // This spreads, and takes no slots.
+    [(1, :shift(5))],
+    [(1, :reduce(3)), (3, :reduce(3))],
+  ]
+
+  var cells = List<Cell<Action>>()
+  for row, listed in states {
+    for (column, value) in listed { cells.push(Cell { row, column, value }) }
+  }
+
+  sparsetable.pack_compact(6, 4, cells, :error, (a, b) => a == b, action => action is :reduce(_))
+}
+
+const actions: CompactTable<Action> = pack_actions()
+
+fn parses(text: Str) -> Bool {
+  var stack: List<Int> = [0], at = 0
+  loop {
+    token = if at == text.size { 3 } else { tokens.find(text[at]) else return false }
+    match actions.get(stack[stack.size - 1], token) else :error {
+      :shift(state) => {
+        stack.push(state)
+        at += 1
+      }
+      :reduce(popped) => {
+        stack.truncate(stack.size - popped)
+        stack.push(if stack.size == 1 { 1 } else { 4 })  // The state that follows an S.
+      }
+      :accept => return true
+      :error => return false
+    }
+  }
+}
+
+fn main() {
+  Console.print("{parses("((x))")} {parses("(x")} {parses("xx")}")  // true false false
+  Console.print("{actions.values.size} slots")  // 4 slots
+}
+```
+
+- **Cells.** A listed cell never changes, so list a cell as the blank to keep an error that matters. An unlisted cell reads as its row's default if that may spread, and otherwise as the blank.
+- **Defaults.** A row's entries are its cells that don't read as its default. The default is the blank or a value that's listed in that row, whichever leaves the fewest entries. So a value that can't spread may still be the default, and the row's unlisted cells then need entries. The blank wins a tie, and otherwise the value that's listed furthest left does.
+- **Sharing.** Rows whose entries are in the same columns, with equal values, use one set of slots, even if their defaults differ. The topmost of them supplies the values. If nothing may spread, every cell reads as it does after `pack`, and sharing is the only saving.
+
+The types, limits, repeated cells and failures are as for `pack`, and so is the warning about `equal`. The order of the cells doesn't matter here either, but listing a blank does.
 
 ## The arrays
 `get(row, column)` returns a cell's value, or none if it's outside the table. `rows()` and `columns` are the dimensions.

@@ -3,7 +3,7 @@
 // Each row's commonest value becomes its default, and its other entries slide into the gaps of one
 // array that all the rows share. Looking up a cell takes constant time.
 //
-// `pack_compact` takes fewer slots, by letting some values spread and rows share their entries.
+// `pack_compact` saves more slots, by letting some values spread and rows share their entries.
 
 pub module
 
