@@ -104,16 +104,16 @@ fn main() {
 The types, limits, repeated cells and failures are as for `pack`, and so is the warning about `equal`. The order of the cells doesn't matter here either, but listing a blank does.
 
 ## The arrays
-`get(row, column)` returns a cell's value, or none if it's outside the table. `rows()` and `columns` are the dimensions.
+`get(row, column)` returns a cell's value, or none if it's outside the table. `rows()` and `columns` are the dimensions, and `values.size` is the number of slots, used or not.
 
-A `Table` is plain data, which you can save as JSON or bytes, or write out as a literal. Another language needs only a few lines to read it. In Python, for a cell that's inside the table:
+A `Table` or a `CompactTable` is plain data, which you can save as JSON or bytes, or write out as a literal. Another language needs only a few lines to read it. In Python, for a cell that's inside the table:
 
 ```python
 import base64, json
 
 def load(text):
     table = json.loads(text)
-    if len(table["defaults"]) != len(table["offsets"]):  # It's a Table<u8>, in base64.
+    if len(table["defaults"]) != len(table["offsets"]):  # It's a table of u8, in base64.
         table["defaults"] = base64.b64decode(table["defaults"])
         table["values"] = base64.b64decode(table["values"])
     return table
@@ -123,16 +123,22 @@ def get(table, row, column):
     if 0 <= slot < len(table["owners"]) and table["owners"][slot] == row:
         return table["values"][slot]
     return table["defaults"][row]
+
+def get_compact(table, row, column):
+    slot = table["offsets"][row] + column
+    if 0 <= slot < len(table["slot_sets"]) and table["slot_sets"][slot] == table["row_sets"][row]:
+        return table["values"][slot]
+    return table["defaults"][row]
 ```
 
-A slot that no row uses has the owner -1, which is `no_owner`, and holds the blank.
+In a compact table, each row and each slot belongs to a set of entries, which has the number of its topmost row. A slot that no row uses has the owner or set -1, which is `no_owner`, and holds the blank.
 
-Loading refuses arrays whose sizes don't match, or whose column count or offsets are out of range. A table with other damage, even an owner that isn't a row, loads and may give wrong cells.
+Loading refuses arrays whose sizes don't match, or whose column count or offsets are out of range, and neither kind of table loads as the other. A table with other damage, even an owner or a set that isn't a row, loads and may give wrong cells.
 
 Saving keeps -0.0, the infinities and NaN, though not a NaN's sign or payload. A program that saves a table of nested optionals, such as `Int??`, doesn't compile.
 
 If you read the JSON in another language:
-- `defaults` and `values` are base64 strings in a `Table<u8>`, so decode them before you index them. In a `Table<Ascii>` they're plain strings, with a character for each value.
+- `defaults` and `values` are base64 strings in a table of `u8`, so decode them before you index them. In a table of `Ascii` they're plain strings, with a character for each value.
 - NaN and the infinities are strings. `stet doc BYTES.values` says how other types are written.
 - An offset or a column count can be past 2^53, which JavaScript's `JSON.parse` would round.
 

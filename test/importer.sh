@@ -18,7 +18,11 @@ type Action = error | shift(Int) | many(List<Action>)
 data Weights { by_name: Map<Text, F64> }
 
 fn one_cell<T: Owned + Copy>(value: T, blank: T, equal: pure fn(T, T) -> Bool) -> Int {
-  sparsetable.pack(2, 3, [Cell { row: 1, column: 2, value }], blank, equal).values.size
+  cells = [Cell { row: 1, column: 2, value }]
+  slots = sparsetable.pack(2, 3, cells, blank, equal).values.size
+  compact = sparsetable.pack_compact(2, 3, cells, blank, equal, _ => false)
+  if compact.values.size != slots { panic("one cell takes the same slots both ways") }
+  slots
 }
 
 fn main() {

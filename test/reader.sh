@@ -1,6 +1,6 @@
 #!/bin/sh
 # Saves random tables of many types as JSON, and reads every cell with the Python that's in
-# README.md. How a list is written depends on the type of its items.
+# README.md, for both kinds of table. How a list is written depends on the type of its items.
 set -eu
 
 package=$PWD
@@ -13,13 +13,13 @@ stet add "$package" local/sparsetable
 cat > src/main.stet <<'STET'
 import json { Json }
 import random
-import local/sparsetable { Cell, pack }
+import local/sparsetable { Cell, pack, pack_compact }
 
 type Action = error | shift(Int)
 Action is Json
 
-// Prints a line for each table, with its type, which of the choices each cell has, and its JSON.
-// The first choice is the blank.
+// Prints a line for each table, with its type, which of the choices each cell has, and its JSON
+// in both forms. The first choice is the blank.
 fn print_tables<T: Owned + Copy + Json>(name: Str, choices: [T]) {
   var rng = random.new(1)
   for rows in 0..8 {
@@ -31,12 +31,29 @@ fn print_tables<T: Owned + Copy + Json>(name: Str, choices: [T]) {
       }
 
       packed = pack(rows, columns, cells, choices[0], (a, b) => json.encode(a) == json.encode(b))
-      Console.print("{name}\t{json.encode(grid)}\t{json.encode(packed)}")
+      compact = pack_compact(
+        rows, columns, cells, choices[0], (a, b) => json.encode(a) == json.encode(b), _ => true
+      )
+
+      Console.print("{name}\t{json.encode(grid)}\t{json.encode(packed)}\t{json.encode(compact)}")
     }
   }
 }
 
+// Prints the JSON of a compact table in which reductions spread, and three rows share their slots.
+fn print_actions() {
+  var cells = List<Cell<Text>>()
+  for row, line in ["s1 . s2 r1", "s1 r2 s2 .", "s1 . s2 .", "s1 . s3 .", ". s1 . s2"] {
+    for column, value in line.words().list() {
+      if value != "." { cells.push(Cell { row, column, value }) }
+    }
+  }
+
+  Console.print(json.encode(pack_compact(5, 4, cells, "e", (a, b) => a == b, a => a.starts_with("r"))))
+}
+
 fn main() {
+  print_actions()
   print_tables<u8>("u8", [0, 7, 255])
   print_tables<i8>("i8", [0, -128, 127])
   print_tables<u16>("u16", [0, 7, 65535])
@@ -73,17 +90,23 @@ choices = {
     "Action": ["error", {"shift": 0}, {"shift": 1}],
 }
 
-seen = set()
-for line in open("tables", encoding="utf-8"):
-    name, grid, saved = line.split("\t")
-    seen.add(name)
-    table = reader.load(saved)
-    for row, picks in enumerate(json.loads(grid)):
-        found = [reader.get(table, row, column) for column in range(len(picks))]
-        expected = [choices[name][pick] for pick in picks]
+lines = open("tables", encoding="utf-8")
+actions = reader.load(next(lines))
+found = [" ".join(reader.get_compact(actions, row, column) for column in range(4)) for row in range(5)]
+assert found == ["s1 r1 s2 r1", "s1 r2 s2 r2", "s1 e s2 e", "s1 e s3 e", "e s1 e s2"], found
 
-        # repr tells -0.0 from 0.0, and False from 0.
-        assert repr(found) == repr(expected), f"{name}: row {row} is {found}, not {expected}"
+seen = set()
+for line in lines:
+    name, grid, ordinary, compact = line.split("\t")
+    seen.add(name)
+    for saved, get in [(ordinary, reader.get), (compact, reader.get_compact)]:
+        table = reader.load(saved)
+        for row, picks in enumerate(json.loads(grid)):
+            found = [get(table, row, column) for column in range(len(picks))]
+            expected = [choices[name][pick] for pick in picks]
+
+            # repr tells -0.0 from 0.0, and False from 0.
+            assert repr(found) == repr(expected), f"{name}: row {row} is {found}, not {expected}"
 
 assert seen == set(choices)
 PYTHON
