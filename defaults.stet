@@ -104,6 +104,25 @@ internal fn with_compact_default<T: Owned + Copy>(
   equal: pure fn(T, T) -> Bool,
   may_spread: pure fn(T) -> Bool,
 ) -> Row<T> {
+  proved require is_ordered(listed), every entry in listed { entry.column < columns }
+  claim never panics
+  claim result.is_valid(columns)
+  claim every entry in result.entries { not equal(entry.value, result.default) }
+  claim identical(result.default, blank)
+    or any entry in listed { identical(entry.value, result.default) }
+  claim if is_consistent(equal) {
+    every entry in listed { result.has_cell(entry.column, entry.value, equal) }
+  }
+
+  claim every column in 0..columns {
+    has_column(listed, column)
+      or if may_spread(result.default) {
+        not has_column(result.entries, column)
+      } else {
+        result.has_cell(column, blank, equal)
+      }
+  }
+
   // The blank and the values that may spread all cover the unlisted cells, so the best of them is
   // the one that's listed most.
   filled = listed.filter(entry => not equal(entry.value, blank))
@@ -143,6 +162,8 @@ fn written_out<T: Owned + Copy>(filled: [Entry<T>], columns: Size, blank: T) -> 
 fn all_but<T: Owned + Copy>(cells: [T], default: T, equal: pure fn(T, T) -> Bool) -> Row<T> {
   claim result.is_valid(cells.size)
   claim every column, value in cells { result.has_cell(column, value, equal) }
+  claim identical(result.default, default)
+  claim every entry in result.entries { not equal(entry.value, default) }
   claim if is_commonest(cells, default, equal) { result.has_best_default(cells.size, equal) }
 
   var entries = List<Entry<T>>()

@@ -4,7 +4,7 @@
 import bytes
 import json
 import ./proofs/order  // Its lemmas are proved for Ints, under every test.
-import ./sparsetable { Cell, Table, pack }
+import ./sparsetable { Cell, CompactTable, Table, pack, pack_compact }
 
 pub fn pack_ints(rows: Int, columns: Int, cells: [Cell<Int>], blank: Int) -> Table<Int> {
   pack(rows, columns, cells, blank, (a, b) => a == b)
@@ -52,4 +52,15 @@ pub proof fn saved_tables_read_back(
   claim identical(bytes.try_decode<Table<F64>>(bytes.encode(floats)), some(floats))
   claim identical(json.try_decode<Table<Int?>>(json.encode(optionals)), some(optionals))
   claim identical(bytes.try_decode<Table<Int?>>(bytes.encode(optionals)), some(optionals))
+}
+
+pub fn pack_compact_ints_by(
+  rows: Int,
+  columns: Int,
+  cells: [Cell<Int>],
+  blank: Int,
+  equal: pure fn(Int, Int) -> Bool,
+  may_spread: pure fn(Int) -> Bool,
+) -> CompactTable<Int> {
+  pack_compact(rows, columns, cells, blank, equal, may_spread)
 }

@@ -1,7 +1,11 @@
 // Finds the rows that have the same entries, and gives them one set of slots.
 
+part proofs/sharing
+
 import ./compact { CompactTable }
 import ./defaults { Row }
+import ./input { Entry, has_column, is_consistent, is_equivalence, is_ordered, stands_for }
+import ./packed { max_rows, no_owner }
 import ./placement
 
 // Places each set of entries once, as its topmost row, and points the other rows at it.
@@ -11,8 +15,82 @@ internal fn lay_out_shared<T: Owned + Copy>(
   blank: T,
   equal: pure fn(T, T) -> Bool,
 ) -> CompactTable<T> {
+  require rows.size <= max_rows
+  proved require every row in rows { row.is_valid(columns) }
+  claim never panics
+  claim result.rows() == old rows.size and result.columns == columns
+  claim every at, row in old rows { identical(result.defaults[at], row.default) }
+
+  // Sharing changes no cell.
+  claim if is_equivalence(equal) {
+    every at, row in old rows {
+      every entry in row.entries {
+        result.get(at, entry.column) is some(found) and equal(entry.value, found)
+      }
+    }
+  }
+
+  claim if is_equivalence(equal) {
+    every at, row in old rows {
+      every column in 0..columns {
+        has_column(row.entries, column) or identical(result.get(at, column), some(row.default))
+      }
+    }
+  }
+
+  claim if is_equivalence(equal) {
+    every a in 0..old rows.size {
+      every b in 0..old rows.size {
+        if agree(old rows, a, b, (old rows)[a].entries.size, equal) {
+          result.row_sets[a] == result.row_sets[b] and result.offsets[a] == result.offsets[b]
+        }
+      }
+    }
+  }
+
+  claim every slot, set in result.slot_sets {
+    set == no_owner
+      or (0 <= set < old rows.size
+        and result.row_sets[set] == set
+        and any entry in (old rows)[set].entries {
+          entry.column == slot - result.offsets[set] and identical(entry.value, result.values[slot])
+        })
+  }
+
+  claim result.values.size <= old rows.size * columns and result.slot_sets.last() != no_owner
+
   tops = topmost_alike(rows, equal)
+  prove if is_equivalence(equal) {
+    every top in tops { tops[top] == top }
+  }
+
+  prove if is_equivalence(equal) {
+    every a in 0..rows.size {
+      every b in 0..rows.size {
+        if agree(rows, a, b, rows[a].entries.size, equal) { tops[a] == tops[b] }
+      }
+    }
+  } by {
+    prove every a in 0..rows.size {
+      every b in 0..rows.size {
+        if agree(rows, a, b, rows[a].entries.size, equal) { tops[a] == tops[b] }
+      }
+    } by {
+      one_top(rows, tops[a], a, tops[b], b, rows[a].entries.size, equal)
+    }
+  }
+
   for row, top in tops {
+    invariant rows.size == old rows.size
+    invariant every at in 0..rows.size {
+      identical(rows[at].default, (old rows)[at].default)
+        and if at < row and tops[at] != at {
+          rows[at].entries.is_empty()
+        } else {
+          identical(rows[at].entries, (old rows)[at].entries)
+        }
+    }
+
     if top != row { rows[row].entries.clear() }
   }
 
@@ -36,13 +114,42 @@ type Forks = Map<(Size, Size), List<Size>>
 
 // Returns, for each row, the topmost one that has equal entries in the same columns.
 fn topmost_alike<T: Owned>(rows: [Row<T>], equal: pure fn(T, T) -> Bool) -> List<Size> {
+  require rows.size <= max_rows
+  claim never panics
+  claim result.size == rows.size
+  claim every row, top in result { top <= row and have_same_columns(rows, top, row) }
+  claim if is_equivalence(equal) {
+    every row, top in result { is_top_for(rows, top, row, rows[row].entries.size, equal) }
+  }
+
   var roots = Map<List<Size>, Size>(), forks: Forks = Map(), tops = List<Size>()
   for row in 0..rows.size {
-    root = roots.get_or_insert(rows[row].entries.map(entry => entry.column), row)
+    invariant tops.size == row and roots.size <= row
+    invariant every done, top in tops { top <= done and have_same_columns(rows, top, done) }
+    invariant every columns, root in roots {
+      root < row and columns == columns_of(rows[root].entries) and is_topmost(rows, root, 0, equal)
+    }
+
+    invariant every done in 0..row { roots.has(columns_of(rows[done].entries)) }
+    invariant are_in_bounds(forks, rows, row)
+    invariant if is_equivalence(equal) { are_sound(forks, rows, equal) }
+    invariant if is_equivalence(equal) { are_complete(forks, rows, row, equal) }
+    invariant if is_equivalence(equal) {
+      every done, top in tops { is_top_for(rows, top, done, rows[done].entries.size, equal) }
+    }
+
+    root = roots.get_or_insert(columns_of(rows[row].entries), row)
     tops.push(if root == row { row } else { find_or_add(edit forks, rows, root, row, equal) })
   }
 
   tops
+}
+
+fn columns_of<T: Owned>(entries: [Entry<T>]) -> List<Size> {
+  claim result.size == entries.size
+  claim every at, entry in entries { result[at] == entry.column }
+
+  entries.map(entry => entry.column)
 }
 
 // Follows a row's values from the root of its tree. If no row above it has them all, it's added.
@@ -53,12 +160,37 @@ fn find_or_add<T: Owned>(
   row: Size,
   equal: pure fn(T, T) -> Bool,
 ) -> Size {
+  proved require root < row < rows.size, have_same_columns(rows, root, row)
+  proved require are_in_bounds(forks, rows, row)
+  spec is_tree = is_equivalence(equal)
+    and is_topmost(rows, root, 0, equal)
+    and are_sound(old forks, rows, equal)
+    and are_complete(old forks, rows, row, equal)
+
+  claim never panics
+  claim result <= row and have_same_columns(rows, result, row)
+  claim are_in_bounds(forks, rows, row + 1)
+  claim if is_tree { is_top_for(rows, result, row, rows[row].entries.size, equal) }
+  claim if is_tree { are_sound(forks, rows, equal) }
+  claim if is_tree { are_complete(forks, rows, row + 1, equal) }
+
   var top = root
   for at, entry in rows[row].entries {
+    invariant top < row and have_same_columns(rows, top, row)
+    invariant identical(forks, old forks)
+    invariant if is_tree { is_top_for(rows, top, row, at, equal) }
+
     if equal(entry.value, rows[top].entries[at].value) { continue }
 
     edit others = forks.get_or_insert((top, at), [])
     top = others.first_where(other => equal(entry.value, rows[other].entries[at].value)) else {
+      prove if is_tree { is_fork(rows, top, at, row, equal) } by {
+        prove every above in 0..row { not agree(rows, above, row, at + 1, equal) } by {
+          agreeing_row_has_fork(rows, top, at, row, above, equal)
+        }
+      }
+
+      proof forks_once(rows, top, at, row, equal)
       others.push(row)
       return row
     }

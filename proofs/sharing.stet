@@ -1,0 +1,167 @@
+// What the tree of rows holds, and lemmas about it.
+
+part of sharing
+
+spec fn have_same_columns<T: Owned>(rows: [Row<T>], a: Int, b: Int) -> Bool {
+  0 <= a < rows.size
+    and 0 <= b < rows.size
+    and rows[a].entries.size == rows[b].entries.size
+    and every at in 0..rows[a].entries.size {
+      rows[a].entries[at].column == rows[b].entries[at].column
+    }
+}
+
+// Whether two rows have the same columns, and equal values in the first `count` of them.
+spec fn agree<T: Owned>(
+  rows: [Row<T>],
+  a: Int,
+  b: Int,
+  count: Int,
+  equal: pure fn(T, T) -> Bool,
+) -> Bool {
+  have_same_columns(rows, a, b)
+    and count <= rows[a].entries.size
+    and every at in 0..count { equal(rows[a].entries[at].value, rows[b].entries[at].value) }
+}
+
+spec fn is_topmost<T: Owned>(
+  rows: [Row<T>],
+  row: Int,
+  count: Int,
+  equal: pure fn(T, T) -> Bool,
+) -> Bool {
+  every above in 0..row { not agree(rows, above, row, count, equal) }
+}
+
+// Whether `top` is the topmost row that agrees with `row` that far.
+spec fn is_top_for<T: Owned>(
+  rows: [Row<T>],
+  top: Int,
+  row: Int,
+  count: Int,
+  equal: pure fn(T, T) -> Bool,
+) -> Bool {
+  agree(rows, top, row, count, equal) and is_topmost(rows, top, count, equal)
+}
+
+// Whether `row` is the first to part from `top` with its value at this entry.
+spec fn is_fork<T: Owned>(
+  rows: [Row<T>],
+  top: Int,
+  at: Int,
+  row: Int,
+  equal: pure fn(T, T) -> Bool,
+) -> Bool {
+  top < row
+    and is_top_for(rows, top, row, at, equal)
+    and at < rows[row].entries.size
+    and is_topmost(rows, row, at + 1, equal)
+}
+
+spec fn are_in_bounds<T: Owned>(forks: Forks, rows: [Row<T>], done: Int) -> Bool {
+  every key, others in forks {
+    every other in others { other < done and have_same_columns(rows, key.0, other) }
+  }
+}
+
+spec fn are_sound<T: Owned>(forks: Forks, rows: [Row<T>], equal: pure fn(T, T) -> Bool) -> Bool {
+  every key, others in forks {
+    every other in others { is_fork(rows, key.0, key.1, other, equal) }
+  }
+}
+
+spec fn are_complete<T: Owned>(
+  forks: Forks,
+  rows: [Row<T>],
+  done: Int,
+  equal: pure fn(T, T) -> Bool,
+) -> Bool {
+  every row: Size {
+    every top: Size {
+      every at: Size {
+        if row < done and is_fork(rows, top, at, row, equal) {
+          forks.get((top, at)) is some(others) and others.has(row)
+        }
+      }
+    }
+  }
+}
+
+proof fn one_top<T: Owned>(
+  rows: [Row<T>],
+  top_a: Int,
+  a: Int,
+  top_b: Int,
+  b: Int,
+  count: Int,
+  equal: pure fn(T, T) -> Bool,
+) {
+  claim if is_equivalence(equal)
+      and agree(rows, a, b, count, equal)
+      and is_top_for(rows, top_a, a, count, equal)
+      and is_top_for(rows, top_b, b, count, equal) {
+    top_a == top_b
+  }
+
+  if is_equivalence(equal)
+      and agree(rows, a, b, count, equal)
+      and agree(rows, top_a, a, count, equal)
+      and agree(rows, top_b, b, count, equal) {
+    prove agree(rows, top_a, top_b, count, equal)
+    prove agree(rows, top_b, top_a, count, equal)
+  }
+}
+
+// If `row` parts from `top` at this entry, and another goes the same way, there's a fork for that.
+proof fn agreeing_row_has_fork<T: Owned>(
+  rows: [Row<T>],
+  top: Int,
+  at: Int,
+  row: Int,
+  other: Int,
+  equal: pure fn(T, T) -> Bool,
+) {
+  require is_equivalence(equal), at >= 0, other >= 0, is_top_for(rows, top, row, at, equal)
+  require at < rows[row].entries.size,
+    not equal(rows[row].entries[at].value, rows[top].entries[at].value)
+  claim if agree(rows, other, row, at + 1, equal) {
+    any first in 0..=other {
+      is_fork(rows, top, at, first, equal)
+        and equal(rows[row].entries[at].value, rows[first].entries[at].value)
+    }
+  }
+
+  decreases other
+
+  if not agree(rows, other, row, at + 1, equal) { return }
+  if range_list(0, other).first_where(above => agree(rows, above, other, at + 1, equal))
+      is some(above) {
+    prove agree(rows, above, row, at + 1, equal)
+    agreeing_row_has_fork(rows, top, at, row, above, equal)
+  } else {
+    prove agree(rows, other, top, at, equal)
+    prove agree(rows, top, other, at, equal)
+    prove is_fork(rows, top, at, other, equal)
+  }
+}
+
+// A row is added to the tree in only one place.
+proof fn forks_once<T: Owned>(
+  rows: [Row<T>],
+  top: Int,
+  at: Int,
+  row: Int,
+  equal: pure fn(T, T) -> Bool,
+) {
+  claim every other_top: Size {
+    every other_at: Size {
+      if is_equivalence(equal)
+          and is_fork(rows, top, at, row, equal)
+          and is_fork(rows, other_top, other_at, row, equal) {
+        other_top == top and other_at == at
+      }
+    }
+  } by {
+    one_top(rows, top, row, other_top, row, at, equal)
+  }
+}
