@@ -198,3 +198,23 @@ fn find_or_add<T: Owned>(
 
   top
 }
+
+// Whether two rows differ from their defaults in the same columns, and have equal values there.
+pub spec fn have_same_entries<T: Owned>(
+  packed: CompactTable<T>,
+  a: Int,
+  b: Int,
+  equal: pure fn(T, T) -> Bool,
+) -> Bool {
+  require 0 <= a < packed.rows(), 0 <= b < packed.rows()
+
+  every column in 0..packed.columns {
+    packed.get(a, column) is some(x)
+      and packed.get(b, column) is some(y)
+      and if equal(x, packed.defaults[a]) {
+        equal(y, packed.defaults[b])
+      } else {
+        not equal(y, packed.defaults[b]) and equal(x, y)
+      }
+  }
+}

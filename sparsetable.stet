@@ -14,7 +14,7 @@ import ./input {
 }
 import ./packed
 import ./placement { can_move_left, cells_of }
-import ./sharing
+import ./sharing { have_same_entries }
 
 pub type Cell<T: Owned> = input.Cell<T>
 pub type Table<T: Owned> = packed.Table<T>
@@ -144,10 +144,98 @@ pub fn pack_compact<T: Owned + Copy>(
   equal: pure fn(T, T) -> Bool,
   may_spread: pure fn(T) -> Bool,
 ) -> CompactTable<T> fails PackError {
+  claim never panics
+  claim terminates
+  claim if succeeds { result.rows() == rows and result.columns == columns }
+
+  // Each listed cell reads back, even if it's a blank.
+  claim if succeeds and is_equivalence(equal) {
+    every cell in cells {
+      result.get(cell.row, cell.column) is some(found) and equal(cell.value, found)
+    }
+  }
+
+  // Each of the others reads as its row's default if that may spread, and otherwise as the blank.
+  claim if succeeds and is_equivalence(equal) {
+    every row in 0..rows {
+      every column in 0..columns {
+        is_filled(cells, row, column)
+          or (result.get(row, column) is some(found)
+            and if may_spread(result.defaults[row]) {
+              identical(found, result.defaults[row])
+            } else {
+              equal(blank, found)
+            })
+      }
+    }
+  }
+
+  // So nothing spreads into a row that doesn't list it.
+  claim if succeeds {
+    every row, default in result.defaults {
+      identical(default, blank)
+        or any cell in cells { cell.row == row and identical(cell.value, default) }
+    }
+  }
+
+  // Rows with the same entries have one set, and a slot is only spent on an entry of a set.
+  claim if succeeds and is_equivalence(equal) {
+    every a in 0..rows {
+      every b in 0..rows {
+        if have_same_entries(result, a, b, equal) {
+          result.row_sets[a] == result.row_sets[b] and result.offsets[a] == result.offsets[b]
+        }
+      }
+    }
+  }
+
+  claim if succeeds and is_equivalence(equal) {
+    every slot, set in result.slot_sets {
+      set == no_owner
+        or (0 <= set < rows
+          and result.row_sets[set] == set
+          and 0 <= slot - result.offsets[set] < columns
+          and not equal(result.values[slot], result.defaults[set]))
+    }
+  }
+
+  claim if succeeds {
+    result.values.size <= rows * columns and result.slot_sets.last() != no_owner
+  }
+
+  // It reports each fault, and only fails for one that's really there.
+  claim if succeeds and is_consistent(equal) {
+    every a in cells {
+      every b in cells {
+        if b.is_at(a.row, a.column) { stands_for(a.value, b.value, equal) }
+      }
+    }
+  }
+
+  claim if succeeds {
+    every cell in cells { cell.is_inside(rows, columns) }
+  }
+
+  claim (fails :bad_dimensions) == not are_dimensions(rows, columns)
+  claim if fails :outside(at) { has_stray(cells, at, rows, columns) }
+  claim if fails :conflict(at) { has_conflict(cells, at, equal) }
+
   listed_rows = input.into_rows(rows, columns, cells, equal)
   reduced = listed_rows.map(listed => {
     defaults.with_compact_default(listed, columns, blank, equal, may_spread)
   })
 
-  sharing.lay_out_shared(reduced, columns, blank, equal)
+  spec unshared = reduced
+  laid_out = sharing.lay_out_shared(reduced, columns, blank, equal)
+  prove every a in 0..rows {
+    every b in 0..rows {
+      if is_equivalence(equal) and have_same_entries(laid_out, a, b, equal) {
+        laid_out.row_sets[a] == laid_out.row_sets[b] and laid_out.offsets[a] == laid_out.offsets[b]
+      }
+    }
+  } by {
+    sharing.same_entries_agree(laid_out, unshared, a, b, equal)
+  }
+
+  laid_out
 }

@@ -165,3 +165,51 @@ proof fn forks_once<T: Owned>(
     one_top(rows, top, row, other_top, row, at, equal)
   }
 }
+
+// Whether the table reads as this row, none of whose entries is its default.
+spec fn reads_as<T: Owned>(
+  packed: CompactTable<T>,
+  at: Int,
+  row: Row<T>,
+  equal: pure fn(T, T) -> Bool,
+) -> Bool {
+  0 <= at < packed.rows()
+    and row.is_valid(packed.columns)
+    and identical(packed.defaults[at], row.default)
+    and (every entry in row.entries {
+      not equal(entry.value, row.default)
+        and packed.get(at, entry.column) is some(found)
+        and equal(entry.value, found)
+    })
+    and every column in 0..packed.columns {
+      has_column(row.entries, column) or identical(packed.get(at, column), some(row.default))
+    }
+}
+
+// Rows that can be seen in the table to have the same entries were found to be alike.
+pub proof fn same_entries_agree<T: Owned>(
+  packed: CompactTable<T>,
+  rows: [Row<T>],
+  a: Int,
+  b: Int,
+  equal: pure fn(T, T) -> Bool,
+) {
+  require is_equivalence(equal), 0 <= a < rows.size, 0 <= b < rows.size
+  require reads_as(packed, a, rows[a], equal), reads_as(packed, b, rows[b], equal)
+  require have_same_entries(packed, a, b, equal)
+  claim agree(rows, a, b, rows[a].entries.size, equal)
+
+  prove every entry in rows[a].entries { has_column(rows[b].entries, entry.column) }
+  prove every entry in rows[b].entries { has_column(rows[a].entries, entry.column) }
+
+  same_columns_line_up(rows[a].entries, rows[b].entries)
+}
+
+proof fn same_columns_line_up<T: Owned>(a: [Entry<T>], b: [Entry<T>]) {
+  require is_ordered(a), is_ordered(b)
+  require every entry in a { has_column(b, entry.column) }
+  require every entry in b { has_column(a, entry.column) }
+  claim a.size == b.size and every at in 0..a.size { a[at].column == b[at].column }
+
+  same_members_sorted(a.map(entry => entry.column), b.map(entry => entry.column), (x, y) => x < y)
+}
