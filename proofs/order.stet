@@ -2,7 +2,7 @@
 
 import ../defaults { with_default, with_defaults }
 import ../input { Cell, Entry, into_rows, is_consistent, is_ordered }
-import ../sparsetable { pack }
+import ../sparsetable { pack, pack_compact }
 
 // Whether two lists have the same cells, in any order and however often, leaving aside the blanks.
 // A cell that's repeated has to have the very same value, since it's the first that's used.
@@ -86,6 +86,48 @@ pub proof fn shuffled_cells_pack_alike<T: Owned + Copy>(
   }
 
   same_table_packs_alike(rows, columns, a, b, blank, equal)
+}
+
+// Whether two lists have the same cells, blanks included, in any order and however often. A cell
+// that's repeated has to have the very same value, since it's the first that's used.
+pub spec fn list_same_cells<T: Owned>(a: [Cell<T>], b: [Cell<T>]) -> Bool {
+  (every x in a {
+    any y in b { identical(x, y) }
+  })
+    and (every y in b {
+      any x in a { identical(x, y) }
+    })
+    and every x in a {
+      every y in a {
+        if y.is_at(x.row, x.column) { identical(x.value, y.value) }
+      }
+    }
+}
+
+// Two such lists are sorted into the same rows, and nothing after that sees the lists.
+pub proof fn same_cells_pack_compactly_alike<T: Owned + Copy>(
+  rows: Int,
+  columns: Int,
+  a: [Cell<T>],
+  b: [Cell<T>],
+  blank: T,
+  equal: pure fn(T, T) -> Bool,
+  may_spread: pure fn(T) -> Bool,
+) {
+  require is_consistent(equal), list_same_cells(a, b)
+  claim if pack_compact(rows, columns, a, blank, equal, may_spread) returns x
+      and pack_compact(rows, columns, b, blank, equal, may_spread) returns y {
+    identical(x, y)
+  }
+
+  if into_rows(rows, columns, a, equal) returns rows_a
+      and into_rows(rows, columns, b, equal) returns rows_b {
+    prove every row in 0..rows { identical(rows_a[row], rows_b[row]) } by {
+      same_members_sorted(rows_a[row], rows_b[row], (x, y) => x.column < y.column)
+    }
+
+    prove identical(rows_a, rows_b)
+  }
 }
 
 spec fn not_blank<T: Owned>(
