@@ -123,6 +123,15 @@ internal fn with_compact_default<T: Owned + Copy>(
       }
   }
 
+  // Neither the blank nor any listed value would leave fewer entries.
+  spec is_lawful = is_equivalence(equal) and agrees_on_equals(may_spread, equal)
+  claim if is_lawful {
+    result.entries.size <= entries_left(listed, columns, blank, blank, equal, may_spread)
+      and every entry in listed {
+        result.entries.size <= entries_left(listed, columns, entry.value, blank, equal, may_spread)
+      }
+  }
+
   // The blank and the values that may spread all cover the unlisted cells, so the best of them is
   // the one that's listed most.
   filled = listed.filter(entry => not equal(entry.value, blank))
@@ -134,11 +143,66 @@ internal fn with_compact_default<T: Owned + Copy>(
 
   covering = Row { default, entries: listed.filter(entry => not equal(entry.value, default)) }
 
+  prove if is_lawful {
+    covering.entries.size == listed.size - entries_with(listed, covering.default, equal)
+  } by {
+    count_others(listed, covering.default, equal)
+  }
+
+  prove if is_lawful {
+    filled.size == listed.size - entries_with(listed, blank, equal)
+  } by {
+    count_others(listed, blank, equal)
+  }
+
+  prove every entry in listed {
+    if is_lawful {
+      if equal(entry.value, blank) {
+        entries_with(listed, entry.value, equal) == entries_with(listed, blank, equal)
+      } else {
+        entries_with(listed, entry.value, equal) == entries_with(filled, entry.value, equal)
+      }
+    }
+  } by {
+    counts_agree(listed, entry.value, blank, equal)
+    count_filtered(listed, each => not equal(each.value, blank), entry.value, equal)
+  }
+
+  prove every entry in spreading {
+    if is_lawful {
+      entries_with(spreading, entry.value, equal) == entries_with(listed, entry.value, equal)
+    }
+  } by {
+    count_filtered(filled, each => may_spread(each.value), entry.value, equal)
+  }
+
+  prove if is_lawful { covering.entries.size <= filled.size }
+  prove every entry in listed {
+    if is_lawful and (may_spread(entry.value) or equal(entry.value, blank)) {
+      covering.entries.size <= listed.size - entries_with(listed, entry.value, equal)
+    }
+  }
+
   // Any other value has to be listed in as many cells as that one covers. At least half of the row
   // is then listed, so it's cheap to write it out.
   fixed = filled.filter(entry => not may_spread(entry.value))
+  prove every entry in fixed {
+    if is_lawful {
+      entries_with(fixed, entry.value, equal) == entries_with(listed, entry.value, equal)
+    }
+  } by {
+    count_filtered(filled, each => not may_spread(each.value), entry.value, equal)
+  }
+
   at = commonest(fixed, columns - covering.entries.size - 1, equal) else return covering
-  rival = all_but(written_out(filled, columns, blank), fixed[at].value, equal)
+  cells = written_out(filled, columns, blank)
+  rival = all_but(cells, fixed[at].value, equal)
+  prove if is_lawful {
+    rival.entries.size == columns - entries_with(fixed, fixed[at].value, equal)
+  } by {
+    count_cells(cells, filled, blank, fixed[at].value, equal)
+  }
+
   is_better = rival.entries.size < covering.entries.size
     or (rival.entries.size == covering.entries.size and fixed[at].column < first_column)
 
@@ -163,6 +227,7 @@ fn all_but<T: Owned + Copy>(cells: [T], default: T, equal: pure fn(T, T) -> Bool
   claim result.is_valid(cells.size)
   claim every column, value in cells { result.has_cell(column, value, equal) }
   claim identical(result.default, default)
+  claim result.entries.size == cells.size - times_in(cells, default, equal)
   claim every entry in result.entries { not equal(entry.value, default) }
   claim if is_commonest(cells, default, equal) { result.has_best_default(cells.size, equal) }
 
@@ -317,4 +382,25 @@ pub spec fn Row.has_best_default(self, columns: Int, equal: pure fn(T, T) -> Boo
     not equal(entry.value, @default)
       and entries_with(@entries, entry.value, equal) <= columns - @entries.size
   }
+}
+
+spec fn agrees_on_equals<T: Owned>(test: pure fn(T) -> Bool, equal: pure fn(T, T) -> Bool) -> Bool {
+  every a: T {
+    every b: T {
+      if equal(a, b) { test(a) == test(b) }
+    }
+  }
+}
+
+// How many of a compact row's cells wouldn't read as this default.
+spec fn entries_left<T: Owned>(
+  listed: [Entry<T>],
+  columns: Int,
+  default: T,
+  blank: T,
+  equal: pure fn(T, T) -> Bool,
+  may_spread: pure fn(T) -> Bool,
+) -> Int {
+  covers_unlisted = may_spread(default) or equal(default, blank)
+  (if covers_unlisted { listed.size } else { columns }) - entries_with(listed, default, equal)
 }

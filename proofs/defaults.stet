@@ -80,3 +80,20 @@ pub proof fn best_default_is_commonest<T: Owned>(
     count_cells(cells, row.entries, row.default, value, equal)
   }
 }
+
+proof fn count_others<T: Owned>(entries: [Entry<T>], value: T, equal: pure fn(T, T) -> Bool) {
+  claim entries.filter(entry => not equal(entry.value, value)).size
+    == entries.size - entries_with(entries, value, equal)
+}
+
+// A filter that keeps all of a value's entries doesn't change their count.
+proof fn count_filtered<T: Owned>(
+  entries: [Entry<T>],
+  keep: pure fn(Entry<T>) -> Bool,
+  value: T,
+  equal: pure fn(T, T) -> Bool,
+) {
+  claim if every entry in entries { keep(entry) or not equal(entry.value, value) } {
+    entries_with(entries.filter(keep), value, equal) == entries_with(entries, value, equal)
+  }
+}
