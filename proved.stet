@@ -64,3 +64,29 @@ pub fn pack_compact_ints_by(
 ) -> CompactTable<Int> {
   pack_compact(rows, columns, cells, blank, equal, may_spread)
 }
+
+pub fn pack_compact_texts(
+  rows: Int,
+  columns: Int,
+  cells: [Cell<Text>],
+  blank: Text,
+  may_spread: pure fn(Text) -> Bool,
+) -> CompactTable<Text> {
+  pack_compact(rows, columns, cells, blank, (a, b) => a == b, may_spread)
+}
+
+pub proof fn saved_compact_tables_read_back(
+  ints: CompactTable<Int>,
+  texts: CompactTable<Text>,
+  floats: CompactTable<F64>,
+  optionals: CompactTable<Int?>,
+) {
+  claim identical(json.try_decode<CompactTable<Int>>(json.encode(ints)), some(ints))
+  claim identical(bytes.try_decode<CompactTable<Int>>(bytes.encode(ints)), some(ints))
+  claim identical(json.try_decode<CompactTable<Text>>(json.encode(texts)), some(texts))
+  claim identical(bytes.try_decode<CompactTable<Text>>(bytes.encode(texts)), some(texts))
+  claim identical(json.try_decode<CompactTable<F64>>(json.encode(floats)), some(floats))
+  claim identical(bytes.try_decode<CompactTable<F64>>(bytes.encode(floats)), some(floats))
+  claim identical(json.try_decode<CompactTable<Int?>>(json.encode(optionals)), some(optionals))
+  claim identical(bytes.try_decode<CompactTable<Int?>>(bytes.encode(optionals)), some(optionals))
+}

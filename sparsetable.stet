@@ -225,6 +225,18 @@ pub fn pack_compact<T: Owned + Copy>(
     defaults.with_compact_default(listed, columns, blank, equal, may_spread)
   })
 
+  // Without this, the proof about unlisted cells is near the prover's limit.
+  prove every row in 0..rows {
+    every column in 0..columns {
+      is_filled(cells, row, column)
+        or if may_spread(reduced[row].default) {
+          not input.has_column(reduced[row].entries, column)
+        } else {
+          reduced[row].has_cell(column, blank, equal)
+        }
+    }
+  }
+
   spec unshared = reduced
   laid_out = sharing.lay_out_shared(reduced, columns, blank, equal)
   prove every a in 0..rows {
