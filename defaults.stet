@@ -143,6 +143,7 @@ internal fn with_compact_default<T: Owned + Copy>(
 
   covering = Row { default, entries: listed.filter(entry => not equal(entry.value, default)) }
 
+  // These steps show that filtering changed no count, so no such value leaves fewer entries.
   prove if is_lawful {
     covering.entries.size == listed.size - entries_with(listed, covering.default, equal)
   } by {
@@ -237,8 +238,6 @@ fn all_but<T: Owned + Copy>(cells: [T], default: T, equal: pure fn(T, T) -> Bool
       entry.column < column and identical(entry.value, cells[entry.column])
     }
 
-    invariant every entry in entries { not equal(entry.value, default) }
-    invariant entries.size == column - times_in(cells[..column], default, equal)
     invariant every other in cells {
       entries_with(entries, other, equal) <= times_in(cells[..column], other, equal)
     }

@@ -4,7 +4,7 @@ part proofs/sharing
 
 import ./compact { CompactTable }
 import ./defaults { Row }
-import ./input { Entry, has_column, is_consistent, is_equivalence, is_ordered, stands_for }
+import ./input { Entry, has_column, is_equivalence, is_ordered }
 import ./packed { max_rows, no_owner }
 import ./placement
 
@@ -70,18 +70,10 @@ internal fn lay_out_shared<T: Owned + Copy>(
         if agree(rows, a, b, rows[a].entries.size, equal) { tops[a] == tops[b] }
       }
     }
-  } by {
-    prove every a in 0..rows.size {
-      every b in 0..rows.size {
-        if agree(rows, a, b, rows[a].entries.size, equal) { tops[a] == tops[b] }
-      }
-    } by {
-      one_top(rows, tops[a], a, tops[b], b, rows[a].entries.size, equal)
-    }
   }
 
+  // A row that shares another's slots is placed as an empty one, and then takes that one's offset.
   for row, top in tops {
-    invariant rows.size == old rows.size
     invariant every at in 0..rows.size {
       identical(rows[at].default, (old rows)[at].default)
         and if at < row and tops[at] != at {

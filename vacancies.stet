@@ -100,6 +100,7 @@ simd fn first_fit_from(words: [u64], shape: [Size], first_word: Size) -> Size {
     prove marks_misfits(blocked, words, shape, block)
 
     for k in 0..block_words {
+      // A word's lowest clear bit is the first place in it that fits.
       proof lowest_clear_bit(blocked[k])
       if blocked[k] != u64.max_value() { return (block + k) * 64 + (~blocked[k]).trailing_zeros() }
     }

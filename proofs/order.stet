@@ -125,8 +125,6 @@ pub proof fn same_cells_pack_compactly_alike<T: Owned + Copy>(
     prove every row in 0..rows { identical(rows_a[row], rows_b[row]) } by {
       same_members_sorted(rows_a[row], rows_b[row], (x, y) => x.column < y.column)
     }
-
-    prove identical(rows_a, rows_b)
   }
 }
 

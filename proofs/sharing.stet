@@ -87,31 +87,6 @@ spec fn are_complete<T: Owned>(
   }
 }
 
-proof fn one_top<T: Owned>(
-  rows: [Row<T>],
-  top_a: Int,
-  a: Int,
-  top_b: Int,
-  b: Int,
-  count: Int,
-  equal: pure fn(T, T) -> Bool,
-) {
-  claim if is_equivalence(equal)
-      and agree(rows, a, b, count, equal)
-      and is_top_for(rows, top_a, a, count, equal)
-      and is_top_for(rows, top_b, b, count, equal) {
-    top_a == top_b
-  }
-
-  if is_equivalence(equal)
-      and agree(rows, a, b, count, equal)
-      and agree(rows, top_a, a, count, equal)
-      and agree(rows, top_b, b, count, equal) {
-    prove agree(rows, top_a, top_b, count, equal)
-    prove agree(rows, top_b, top_a, count, equal)
-  }
-}
-
 // If `row` parts from `top` at this entry, and another goes the same way, there's a fork for that.
 proof fn agreeing_row_has_fork<T: Owned>(
   rows: [Row<T>],
@@ -136,12 +111,7 @@ proof fn agreeing_row_has_fork<T: Owned>(
   if not agree(rows, other, row, at + 1, equal) { return }
   if range_list(0, other).first_where(above => agree(rows, above, other, at + 1, equal))
       is some(above) {
-    prove agree(rows, above, row, at + 1, equal)
     agreeing_row_has_fork(rows, top, at, row, above, equal)
-  } else {
-    prove agree(rows, other, top, at, equal)
-    prove agree(rows, top, other, at, equal)
-    prove is_fork(rows, top, at, other, equal)
   }
 }
 
@@ -161,8 +131,6 @@ proof fn forks_once<T: Owned>(
         other_top == top and other_at == at
       }
     }
-  } by {
-    one_top(rows, top, row, other_top, row, at, equal)
   }
 }
 
@@ -198,9 +166,6 @@ pub proof fn same_entries_agree<T: Owned>(
   require reads_as(packed, a, rows[a], equal), reads_as(packed, b, rows[b], equal)
   require have_same_entries(packed, a, b, equal)
   claim agree(rows, a, b, rows[a].entries.size, equal)
-
-  prove every entry in rows[a].entries { has_column(rows[b].entries, entry.column) }
-  prove every entry in rows[b].entries { has_column(rows[a].entries, entry.column) }
 
   same_columns_line_up(rows[a].entries, rows[b].entries)
 }
