@@ -27,7 +27,7 @@ The owner has settled these, for both ways:
 - There's no limit on slots. Two entries that are far apart can run the program out of memory, and so can billions of empty rows. That's the one exception to rule 3.
 - Loading only refuses arrays that could crash a lookup. Other damage may give wrong cells.
 - A table of `u8` is saved in JSON with its lists in base64, which a reader in another language has to decode.
-- Small arrays matter more than quick packing, so the best default, the first gap and every row that can share are always found. REVIEWS.md has two kinds of table for which that's slow.
+- Small arrays matter more than quick packing, so the best default, the first gap and every row that can share are always found. README.md and REVIEWS.md have the kinds of table for which that's slow.
 
 Also for both ways:
 - If values tie for a row's default, the blank wins, and otherwise the one that's listed furthest left does.

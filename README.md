@@ -145,16 +145,22 @@ If you read the JSON in another language:
 ## Time and space
 The fullest rows are placed first, each as far left as it fits. That isn't always the smallest packing, and it can take quadratic time. So can choosing the default of a row that's over half full, and has many distinct values and no majority. One with 200,000 of them takes about 20 s.
 
+Values can only be compared, so `pack_compact` has two more quadratic cases:
+- A row has many distinct values that may spread, however sparse it is. 200,000 of them take about 30 s.
+- Many rows have entries in the same columns, with different values in one of them. 7,000 such rows take 0.4 s, and 200,000 take about 3 minutes.
+
+The slowest tables of 7,000 × 550 with 200,000 cells that were tried, in test/parser_size.stet, pack compactly in about 0.5 s.
+
 Memory grows with the rows, the listed cells and the slots. A row needs slots from its first entry to its last, so two entries that are billions of columns apart can run the program out of memory. There are never more than `rows * columns` slots, so limit the dimensions if they come from outside.
 
-These are from bench/main.stet, on random tables. A lookup took 7 to 30 ns.
+These are from bench/main.stet, on random tables in which half of the values may spread. Random rows are seldom alike, so a real parser's table has more to share. A lookup took 14 to 60 ns.
 
-| Table | Listed cells | Slots | Time to pack |
-|-|-:|-:|-:|
-| 7,000 × 550 | 201,000 | 431,000 | 0.1 s |
-| 100,000 × 1,000 | 993,000 | 1,045,000 | 2 s |
-| 1,000,000 × 8 | 1,379,000 | 1,379,000 | 0.4 s |
-| 2,000 × 1,000,000 | 1,007,000 | 23,302,000 | 15 s |
+| Table | Listed cells | Slots | Time to pack | Compact slots | Time to pack |
+|-|-:|-:|-:|-:|-:|
+| 7,000 × 550 | 201,000 | 431,000 | 0.2 s | 412,000 | 0.2 s |
+| 100,000 × 1,000 | 993,000 | 1,045,000 | 3 s | 896,000 | 2 s |
+| 1,000,000 × 8 | 1,379,000 | 1,379,000 | 0.7 s | 313,000 | 1 s |
+| 2,000 × 1,000,000 | 1,007,000 | 23,302,000 | 17 s | 22,416,000 | 17 s |
 
 ## What's proved
 Of `pack`:
@@ -165,20 +171,32 @@ Of `pack`:
 - There are at most `rows * columns` slots. The last is in use, an unused one holds the blank, and no row could be moved left into a gap.
 - Reordering the cells, repeating one exactly, or listing more or fewer blanks gives the very same arrays. That isn't so if one cell is listed with two different values that your test calls equal.
 
-Of a `Table`:
+Of `pack_compact`:
+- Every listed cell reads back, blanks included. Any other reads as its row's default if that may spread, and otherwise as the blank. Here too, a cell may read as something that your test calls equal.
+- A row's default is the blank, or a value that's listed in that row.
+- Rows with the same entries have the same set and offset, and a slot is only spent on an entry of a set. So they never take slots twice.
+- There are at most `rows * columns` slots, and the last is in use.
+- Reordering the cells or repeating one exactly gives the very same arrays, with the same exception as for `pack`.
+- What's said above of how `pack` fails, ends and never panics holds for it too.
+- The function that chooses one row's default leaves as few entries as the blank or any listed value would, if `may_spread` agrees on equal values. That the table gets those defaults is only tested.
+
+Of a `Table` and a `CompactTable`:
 - `get` always ends and never panics, even on arrays that were loaded. It returns none for a cell outside the table, and for no other. The compiler also checks that it doesn't allocate, though not in your own build or in JavaScript.
 - A table of Ints, Texts, F64s or optional Ints that Stet saves as JSON or bytes reads back in Stet as it was.
 
 **Where the proofs stop.** The code is generic, but each proof is for given types, which are in proved.stet:
 - The rules of `pack` and `get` are proved for Ints, under any test that's reflexive, symmetric and transitive.
 - All but the one about order are also proved for Texts under `==`, F64s by their bits, and a record under a test that ignores a field.
+- The rules of `pack_compact` and its `get` are proved for Ints, under any such test and any `may_spread`. All but the one about order are also proved for Texts under `==`.
 
 They rest on what Stet's own library claims, as for its sort and its formats.
 
 **Only tested:**
 - A lookup takes constant time. `get` has no loop, and a test of millions of lookups would time out if it searched.
-- The fullest rows are placed first. This, and how ties between defaults or between rows are settled, is compared with a slow, plain packer.
+- The fullest rows are placed first. This, and how ties between defaults or between rows are settled, is compared with a slow, plain packer, for both ways.
+- In a compact table, the topmost row supplies a set's values, each set is as far left as it fits, and an unused slot holds the blank.
 - Which of a cell's equal values is used, and which of several faults is reported.
-- Loading refuses a file that's cut short, arrays whose sizes don't match, and a column count or an offset that's out of range.
-- The Python above reads every cell of a saved table.
+- Loading refuses a file that's cut short, arrays whose sizes don't match, a column count or an offset that's out of range, and a table of the other kind.
+- The Python above reads every cell of a saved table of either kind, and the parser above prints what its comments say.
+- A parser's table packs compactly in a few seconds at most.
 - A small table can be packed in a `const`.

@@ -17,6 +17,8 @@ Fixed: README.md's reader now decodes the base64, and test/reader.sh runs it.
 ### For the owner to decide
 The spec allows each of these, or doesn't say. The author named all but the last.
 
+The owner has since settled the six that were open questions, all as the package does it. NOTES.md has the rules.
+
 | Case | What I saw | What could be done |
 |-|-|-|
 | A row's entries are far apart | Two cells that are 10^8 columns apart take 1.2 GB. At 2^56 apart, the program stops as out of memory, and `catch` doesn't see it. Empty rows take 55 bytes each, so the 2^31 that are allowed would need over 100 GB. | Give `pack` a limit on slots, and a failure for it. Today a caller can survive it by `tasks.isolated` with a memory limit. |
