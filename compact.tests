@@ -54,6 +54,18 @@ test "saved arrays that would crash a compact lookup are refused" {
   expect json.try_decode<CompactTable<Int>>(sound.replace(part, damaged)) is none
 }
 
+test "a compact table's file is refused if it's cut short" {
+  text = json.encode(sample())
+  for size in 0..text.size {
+    expect json.try_decode<CompactTable<Text>>(text[..size]) is none
+  }
+
+  saved = bytes.encode(sample())
+  for size in 0..saved.size {
+    expect bytes.try_decode<CompactTable<Text>>(saved[..size]) is none
+  }
+}
+
 test "neither kind of saved table loads as the other" {
   expect json.try_decode<Table<Text>>(json.encode(sample())) is none
   expect bytes.try_decode<Table<Text>>(bytes.encode(sample())) is none
