@@ -17,8 +17,11 @@ Of an ordinary table:
 
 Of a compact table:
 
-7. Every cell that I listed reads back, blanks included. Any other cell reads as the blank, or as a value that I listed in that same row and allowed to spread.
-8. Rows with the same entries never take slots twice, and sharing never changes what a cell reads as.
+7. Every cell that I listed reads back, blanks included. Any other cell reads as the blank, or as a value that I listed in that same row when I packed it, and allowed to spread. A cell that I've changed counts as listed with its new value.
+8. Rows with the same entries never take slots twice, and sharing never changes what a cell reads as. That's so after a change too.
+9. After a change, that cell reads as the new value, and still does once the table is saved and loaded.
+10. A change that's refused leaves the table as it was.
+11. Changing a table that loads never crashes, even if it's damaged, short of running out of memory.
 
 ## Other rules
 The owner has settled these, for both ways:
@@ -40,6 +43,13 @@ For an ordinary table:
 
 For a compact table:
 - An unlisted cell reads as its row's default if that may spread, and otherwise as the blank.
-- A row's entries are its cells that don't read as its default. The default is the blank or a value that's listed in the row, whichever leaves the fewest entries, even if it can't spread.
+- A row's entries are its cells that don't read as its default. When it's packed, the default is the blank or a value that's listed in the row, whichever leaves the fewest entries, even if it can't spread.
 - Rows whose entries are in the same columns, with equal values, use one set of slots, even if their defaults differ. The topmost supplies the values, and the set is placed as that row would be.
-- A listed value that's equal to the blank counts as a listed blank. Under a default that can't spread it's stored as the blank itself, as in an ordinary table.
+- A listed value that's equal to the blank counts as a listed blank. Under a default that can't spread it's packed as the blank itself, as in an ordinary table.
+
+For a change to one cell of a compact table:
+- The row keeps its default, even if no cell lists it any more, and the new value doesn't spread. A cell that's changed to the default takes no slot.
+- If the cell already reads as a value that's equal to the new one, the arrays stay exactly as they are, even if they're damaged.
+- Any other change shares and places all the rows again, by the rules above, with the test that it's given. Every other cell reads as it did, even in a damaged table.
+- The new value is stored as it's given, even if it's equal to the blank, unless a row above supplies an equal one.
+- A cell that's outside the table is reported with its position. A table with over 2^31 rows, which packing never gives, is refused as having bad dimensions.
