@@ -9,6 +9,19 @@ import ./input {
 // A row holds its default in every column that has no entry. The entries go from left to right.
 pub data Row<T: Owned> { default: T, entries: List<Entry<T>> }
 
+// Gives a column a new value, which only has an entry if it isn't equal to the default.
+internal fn Row.put<T: Owned + Copy>(
+  edit self,
+  column: Size,
+  value: T,
+  equal: pure fn(T, T) -> Bool,
+) {
+  @entries.retain(entry => entry.column != column)
+  if equal(value, @default) { return }
+  at = @entries.partition_point(entry => entry.column < column)
+  @entries.insert(at, Entry { column, value })
+}
+
 // Chooses a default for each of the rows.
 internal fn with_defaults<T: Owned + Copy>(
   take filled_rows: List<List<Entry<T>>>,

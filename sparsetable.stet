@@ -4,6 +4,7 @@
 // array that all the rows share. Looking up a cell takes constant time.
 //
 // `pack_compact` saves more slots, by letting some values spread and rows share their entries.
+// `change_cell` patches such a table, without the cells that it came from.
 
 pub module
 
@@ -15,6 +16,7 @@ import ./input {
 import ./packed
 import ./placement { can_move_left, cells_of }
 import ./sharing { have_same_entries }
+import ./unpacking
 
 pub type Cell<T: Owned> = input.Cell<T>
 pub type Table<T: Owned> = packed.Table<T>
@@ -250,4 +252,28 @@ pub fn pack_compact<T: Owned + Copy>(
   }
 
   laid_out
+}
+
+// Gives one cell of a compact table a new value, which doesn't spread. Every row keeps its default.
+// Pass the `blank` and `equal` that the table was packed with.
+//
+// If the cell is already equal to the value, nothing changes. Otherwise all the rows are shared and
+// placed again, which takes about as long as packing did.
+pub fn change_cell<T: Owned + Copy>(
+  edit compact_table: CompactTable<T>,
+  row: Int,
+  column: Int,
+  value: T,
+  blank: T,
+  equal: pure fn(T, T) -> Bool,
+) fails PackError {
+  // Packing never gives this many rows, but they can be loaded, and a set's number wouldn't fit.
+  if compact_table.rows() > packed.max_rows { fail :bad_dimensions }
+  current = compact_table.get(row, column) else fail :outside(Position { row, column })
+  if equal(value, current) { return }
+
+  // The row may have to leave a set or join one, so its slots can't just be written over.
+  var rows = unpacking.rows_of(compact_table, equal)
+  rows[row].put(column, value, equal)
+  compact_table = sharing.lay_out_shared(rows, compact_table.columns, blank, equal)
 }
