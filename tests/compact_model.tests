@@ -1,10 +1,18 @@
-// Compares `pack_compact` with a slow, plain packer. Values are equal if their keys are, and each
-// cell has its own origin, so `==` on two tables also sees which of the equal values is stored.
+// Compares `pack_compact` and `change_cell` with a slow, plain packer. Values are equal if their
+// keys are, and each cell has its own origin, so `==` on two tables also sees which of the equal
+// values is stored.
 
+import bytes
+import json
 import random
-import sparsetable { Cell, CompactTable, no_owner, pack, pack_compact }
+import sparsetable {
+  Cell, CompactTable, Offset, Position, change_cell, no_owner, pack, pack_compact,
+}
 
 data Value { key: Int, origin: Int }
+
+Value is json.Json
+Value is bytes.Bytes
 
 const blank = Value { key: 0, origin: -1 }
 
@@ -52,12 +60,20 @@ fn Grid.default(self, row: Int) -> Value {
 fn plain_pack(grid: Grid) -> CompactTable<Value> {
   defaults = List.filled_by(grid.rows.size, row => grid.default(row))
   stored = List.filled_by(grid.rows.size, row => grid.entries(row, defaults[row]))
+  plain_lay_out(grid.columns, defaults, stored)
+}
+
+fn plain_lay_out(
+  columns: Size,
+  take defaults: List<Value>,
+  stored: [List<(Int, Value)>],
+) -> CompactTable<Value> {
   keys = stored.map(entries => entries.map(((column, value)) => (column, value.key)))
   row_sets = keys.map(mine => i32(keys.find(mine) else panic("a row is like itself")))
 
-  var offsets = List<sparsetable.Offset>.filled(grid.rows.size, 0)
+  var offsets = List<Offset>.filled(stored.size, 0)
   var slot_sets = List<i32>(), values = List<Value>()
-  for fullness in reverse 1..=grid.columns {
+  for fullness in reverse 1..=columns {
     for row, entries in stored {
       if entries.size != fullness { continue }
       if row_sets[row] != row {
@@ -77,7 +93,7 @@ fn plain_pack(grid: Grid) -> CompactTable<Value> {
     }
   }
 
-  CompactTable { columns: grid.columns, defaults, offsets, row_sets, slot_sets, values }
+  CompactTable { columns, defaults, offsets, row_sets, slot_sets, values }
 }
 
 fn Grid.packed(self, cells: [Cell<Value>]) -> CompactTable<Value> {
@@ -169,4 +185,94 @@ test "of a cell's equal values, a compact table uses the first that's listed" (s
   firsts = grid.cells(edit rng)
   repeats = firsts.map(cell => Cell { ..cell, value: Value { ..cell.value, origin: -2 } })
   expect grid.packed(firsts + repeats) == plain_pack(grid)
+}
+
+// Looks up every cell, writes the new value over one, and lays them all out under the same
+// defaults.
+fn plain_change(packed: CompactTable<Value>, cell: Cell<Value>) -> CompactTable<Value> {
+  if packed.get(cell.row, cell.column)?.key == cell.value.key { return packed }
+
+  var stored = List.filled(packed.rows(), List<(Int, Value)>())
+  for row, default in packed.defaults {
+    for column in 0..packed.columns {
+      found = packed.get(row, column) else panic("the cell is in the table")
+      value = if row == cell.row and column == cell.column { cell.value } else { found }
+      if value.key != default.key { stored[row].push((column, value)) }
+    }
+  }
+
+  plain_lay_out(packed.columns, packed.defaults, stored)
+}
+
+fn keys_in(packed: CompactTable<Value>) -> List<List<Int?>> {
+  List.filled_by(packed.rows(), row => {
+    List.filled_by(packed.columns, column => packed.get(row, column)?.key)
+  })
+}
+
+fn change(edit packed: CompactTable<Value>, cell: Cell<Value>) {
+  change_cell(edit packed, cell.row, cell.column, cell.value, blank, (a, b) => a.key == b.key)
+}
+
+// Makes a run of random changes, some of them just outside the table.
+fn check_changes(take packed: CompactTable<Value>, edit rng: random.Rng) {
+  var keys = keys_in(packed)
+  for step in 0..30 {
+    row = rng.below(packed.rows() + 2) - 1
+    column = rng.below(packed.columns + 2) - 1
+    cell = Cell { row, column, value: Value { key: rng.below(6), origin: -2 - step } }
+    before = copy packed
+    if 0 <= row < packed.rows() and 0 <= column < packed.columns {
+      change(edit packed, cell)
+      keys[row][column] = cell.value.key
+      expect packed == plain_change(before, cell)
+    } else {
+      expect change(edit packed, cell) fails :outside(Position { row, column })
+      expect packed == before
+    }
+
+    expect keys_in(packed) == keys
+  }
+
+  expect json.try_decode<CompactTable<Value>>(json.encode(packed)) == packed
+  expect bytes.try_decode<CompactTable<Value>>(bytes.encode(packed)) == packed
+}
+
+// Narrow rows often come to have the same entries.
+type FewColumns = Int where 0 <= it <= 6
+
+test "random changes to a compact table" (rows: RowCount, columns: FewColumns, seed: u32) {
+  var rng = random.new(seed)
+  grid = grid_of(random_keys(rows, columns, edit rng), columns, [1, 2])
+  check_changes(grid.packed(grid.cells(edit rng)), edit rng)
+}
+
+test "changes to a compact table of hundreds of rows" {
+  var rng = random.new(1)
+  grid = grid_of(random_keys(200, 20, edit rng), 20, [1, 2])
+  check_changes(grid.packed(grid.cells(edit rng)), edit rng)
+}
+
+fn any_set(edit rng: random.Rng) -> i32 {
+  [i32.min_value(), -2, no_owner, 0, 1, 2, i32.max_value()][rng.below(7)]
+}
+
+// The arrays have the right sizes, so they'd load, but are otherwise random.
+test "random changes to a damaged table" (rows: RowCount, columns: FewColumns, seed: u32) {
+  var rng = random.new(seed)
+  slots = rng.below(40)
+  damaged = CompactTable {
+    columns,
+    defaults: List.filled_by(rows, row => Value { key: rng.below(4), origin: row }),
+    offsets: List<Offset>.filled_by(rows, _ => match rng.below(10) {
+      0 => -(1 << 56)
+      1 => 1 << 56
+      else => rng.below(slots + 12) - 6
+    }),
+    row_sets: List.filled_by(rows, _ => any_set(edit rng)),
+    slot_sets: List.filled_by(slots, _ => any_set(edit rng)),
+    values: List.filled_by(slots, slot => Value { key: rng.below(4), origin: rows + slot }),
+  }
+
+  check_changes(damaged, edit rng)
 }
