@@ -1,7 +1,7 @@
-// Times packing and lookups on large random tables, and checks the answers.
+// Times packing, lookups and a change on large random tables, and checks the answers.
 
 import random
-import sparsetable { Cell, pack, pack_compact }
+import sparsetable { Cell, change_cell, pack, pack_compact }
 
 // In each row, up to `most_filled` cells are picked at random and given one of `kinds` values. If
 // there's a background, all the other cells are given that.
@@ -71,7 +71,7 @@ fn measure(shape: Shape) {
 fn measure_compact(shape: Shape) {
   cells = random_cells(shape)
   started = Clock.monotonic()
-  packed = pack_compact(shape.rows, shape.columns, cells, 0, (a, b) => a == b, a => a % 2 == 0)
+  var packed = pack_compact(shape.rows, shape.columns, cells, 0, (a, b) => a == b, a => a % 2 == 0)
   was_packed = Clock.monotonic()
   for cell in cells {
     if packed.get(cell.row, cell.column) != cell.value { panic("a lookup was wrong") }
@@ -82,6 +82,15 @@ fn measure_compact(shape: Shape) {
     "  compact: {packed.values.size} slots, packed in {(was_packed - started).ms()} ms, "
       + "{lookup_ns} ns a lookup"
   )
+
+  change_started = Clock.monotonic()
+  change_cell(edit packed, cells[0].row, cells[0].column, -2, 0, (a, b) => a == b)
+  Console.print("  a change: {(Clock.monotonic() - change_started).ms()} ms")
+  for at, cell in cells {
+    expected = if at == 0 { -2 } else { cell.value }
+    if packed.get(cell.row, cell.column) != expected { panic("a lookup was wrong after a change") }
+  }
+
   _ = Stdout.flush()
 }
 

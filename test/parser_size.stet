@@ -1,8 +1,8 @@
 // Packs tables the size of a large parser's, of the kinds that are slowest to pack compactly, and
-// checks the time and every listed cell.
+// checks the time and every listed cell. Then it changes a cell, and checks those again.
 
 import random
-import sparsetable { Cell, pack_compact }
+import sparsetable { Cell, CompactTable, change_cell, pack_compact }
 
 const rows = 7_000
 const columns = 550
@@ -37,11 +37,17 @@ fn cells_of(kind: Kind) -> List<Cell<Text>> {
   cells
 }
 
+fn check_cells(packed: CompactTable<Text>, cells: [Cell<Text>]) {
+  for cell in cells {
+    if packed.get(cell.row, cell.column) != cell.value { panic("a lookup was wrong") }
+  }
+}
+
 fn main() {
   for kind in Kind.all {
-    cells = cells_of(kind)
+    var cells = cells_of(kind)
     started = Clock.monotonic()
-    packed = pack_compact(rows, columns, cells, "e", (a, b) => a == b, a => a.starts_with("r"))
+    var packed = pack_compact(rows, columns, cells, "e", (a, b) => a == b, a => a.starts_with("r"))
     took = Clock.monotonic() - started
     Console.print("{kind.name}: {cells.size} cells, {packed.values.size} slots, {took.ms()} ms")
 
@@ -49,8 +55,14 @@ fn main() {
 
     // The slowest takes about a second here, unoptimized. The rest is room for a busy machine.
     if took > 8s { panic("packing took more than a few seconds") }
-    for cell in cells {
-      if packed.get(cell.row, cell.column) != cell.value { panic("a lookup was wrong") }
-    }
+    check_cells(packed, cells)
+
+    cells[0].value = "accept"
+    change_started = Clock.monotonic()
+    change_cell(edit packed, cells[0].row, cells[0].column, "accept", "e", (a, b) => a == b)
+    change_took = Clock.monotonic() - change_started
+    Console.print("  a change: {change_took.ms()} ms")
+    if change_took > 8s { panic("a change took more than a few seconds") }
+    check_cells(packed, cells)
   }
 }
