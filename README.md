@@ -1,5 +1,5 @@
 # sparsetable
-A Stet package that packs a sparse two-dimensional table into flat arrays, such as a parser's action table or a game's terrain rules. Each row's commonest value becomes its default, and its other entries slide into the gaps of one array that all the rows share. A lookup takes constant time. There's also a [compact way](#compact-tables) to pack, which suits a parser.
+A Stet package that packs a sparse two-dimensional table into flat arrays, such as a parser's action table or a game's terrain rules. Each row's commonest value becomes its default, and its other entries slide into the gaps of one array that all the rows share. A lookup takes constant time. There's also a [compact way](#compact-tables) to pack, which suits a parser, and lets you [change a cell](#changing-a-cell) later.
 
 Add it to your project with `stet add PATH/TO/THIS/FOLDER local/sparsetable`, and then:
 
@@ -97,11 +97,36 @@ fn main() {
 }
 ```
 
-- **Cells.** A listed cell never changes, so list a cell as the blank to keep an error that matters. An unlisted cell reads as its row's default if that may spread, and otherwise as the blank.
+- **Cells.** Nothing spreads into a listed cell, so list a cell as the blank to keep an error that matters. An unlisted cell reads as its row's default if that may spread, and otherwise as the blank.
 - **Defaults.** A row's entries are its cells that don't read as its default. The default is the blank or a value that's listed in that row, whichever leaves the fewest entries. So a value that can't spread may still be the default, and the row's unlisted cells then need entries. The blank wins a tie, and otherwise the value that's listed furthest left does.
 - **Sharing.** Rows whose entries are in the same columns, with equal values, use one set of slots, even if their defaults differ. The topmost of them supplies the values. If nothing may spread, every cell reads as it does after `pack`, and sharing is the only saving.
 
 The types, limits, repeated cells and failures are as for `pack`, and so is the warning about `equal`. The order of the cells doesn't matter here either, but listing a blank does.
+
+## Changing a cell
+`change_cell(edit compact_table, row, column, value, blank, equal)` patches a compact table, without the cells that it came from. Pass the `blank` and `equal` that you packed it with.
+
+```stet
+import json
+import local/sparsetable { CompactTable }
+
+// This table has one row, which reads as s1 r1 r1.
+const saved = `{"columns":3,"defaults":["r1"],"offsets":[0],"row_sets":[0],"slot_sets":[0],"values":["s1"]}`
+
+fn main() {
+  var actions = json.decode<CompactTable<Text>>(saved)
+  sparsetable.change_cell(edit actions, 0, 1, "s7", "error", (a, b) => a == b)
+  Console.print("{actions.get(0, 1) else "outside"} {actions.get(0, 2) else "outside"}")  // s7 r1
+}
+```
+
+- The cell may be listed or not, and the value may be anything, including the blank. It doesn't spread, and every other cell reads as it did, even in a row that shared the changed row's slots.
+- The row keeps its default, even if you change every cell that listed it. A cell that's changed to the default takes no slot.
+- If the cell is already equal to the value, the arrays stay exactly as they are. Otherwise all the rows are shared and placed again, which takes about as long as packing did, and any of the slots may move. The arrays needn't be those that packing afresh would give.
+- As in packing, a cell may come to read as another value that your test calls equal, since the topmost of the rows that share supplies the values.
+- It fails with `:outside(position)` if the cell isn't in the table, and leaves the table as it was.
+
+It works on any compact table that loads, and a damaged one just keeps its wrong cells. The one exception is a table of over 2^31 rows, which packing never gives, and which is refused with `:bad_dimensions`.
 
 ## The arrays
 `get(row, column)` returns a cell's value, or none if it's outside the table. `rows()` and `columns` are the dimensions, and `values.size` is the number of slots, used or not.
@@ -151,9 +176,9 @@ Values can only be compared, so `pack_compact` has two more quadratic cases:
 
 The slowest tables of 7,000 × 550 with 200,000 cells that were tried, in test/parser_size.stet, pack compactly in about 0.5 s.
 
-Memory grows with the rows, the listed cells and the slots. A row needs slots from its first entry to its last, so two entries that are billions of columns apart can run the program out of memory. There are never more than `rows * columns` slots, so limit the dimensions if they come from outside.
+Memory grows with the rows, the listed cells and the slots. A row needs slots from its first entry to its last, so two entries that are billions of columns apart can run the program out of memory. There are never more than `rows * columns` slots, so limit the dimensions if they come from outside. That goes for a change too, which also needs room for a copy of every row's entries, even those that are shared.
 
-These are from bench/main.stet, on random tables in which half of the values may spread. Random rows are seldom alike, so a real parser's table has more to share. A lookup took 14 to 60 ns.
+These are from bench/main.stet, on random tables in which half of the values may spread. Random rows are seldom alike, so a real parser's table has more to share. A lookup took 14 to 60 ns, and a change took no longer than packing.
 
 | Table | Listed cells | Slots | Time to pack | Compact slots | Time to pack |
 |-|-:|-:|-:|-:|-:|
@@ -197,6 +222,6 @@ They rest on what Stet's own library claims, as for its sort and its formats.
 - In a compact table, the topmost row supplies a set's values, each set is as far left as it fits, and an unused slot holds the blank.
 - Which of a cell's equal values is used, and which of several faults is reported.
 - Loading refuses a file that's cut short, arrays whose sizes don't match, a column count or an offset that's out of range, and a table of the other kind.
-- The Python above reads every cell of a saved table of either kind, and the parser above prints what its comments say.
-- A parser's table packs compactly in a few seconds at most.
+- The Python above reads every cell of a saved table of either kind, and of a changed one. The parser and the change above print what their comments say.
+- A parser's table packs compactly in a few seconds at most, and a change is as quick.
 - A small table can be packed in a `const`.

@@ -20,8 +20,10 @@ data Weights { by_name: Map<Text, F64> }
 fn one_cell<T: Owned + Copy>(value: T, blank: T, equal: pure fn(T, T) -> Bool) -> Int {
   cells = [Cell { row: 1, column: 2, value }]
   slots = sparsetable.pack(2, 3, cells, blank, equal).values.size
-  compact = sparsetable.pack_compact(2, 3, cells, blank, equal, _ => false)
+  var compact = sparsetable.pack_compact(2, 3, cells, blank, equal, _ => false)
   if compact.values.size != slots { panic("one cell takes the same slots both ways") }
+  sparsetable.change_cell(edit compact, 1, 2, blank, blank, equal)
+  if not compact.values.is_empty() { panic("a cell that's changed to the blank takes no slot") }
   slots
 }
 

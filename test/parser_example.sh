@@ -1,5 +1,6 @@
 #!/bin/sh
-# Runs the parser that's in README.md, and checks that it prints what its comments say.
+# Runs the parser and the change that are in README.md, and checks that each prints what its comments
+# say.
 set -eu
 
 package=$PWD
@@ -9,11 +10,13 @@ stet new "$work/user" tool empty
 cd "$work/user"
 stet add "$package" local/sparsetable
 
-sed -n '/^## Compact tables$/,/^## The arrays$/p' "$package/README.md" \
-  | sed -n '/^```stet$/,/^```$/p' | grep -v '^```' > src/main.stet
-sed -n 's|.*Console.print(.*)  // ||p' src/main.stet > expected
-test -s expected
+for section in 'Compact tables' 'Changing a cell'; do
+  sed -n "/^## $section\$/,/^## /p" "$package/README.md" \
+    | sed -n '/^```stet$/,/^```$/p' | grep -v '^```' > src/main.stet
+  sed -n 's|.*Console.print(.*)  // ||p' src/main.stet > expected
+  test -s expected
 
-stet build src/main.stet --dev -o parser
-./parser > printed
-diff expected printed
+  stet build src/main.stet --dev -o example
+  ./example > printed
+  diff expected printed
+done

@@ -13,7 +13,7 @@ stet add "$package" local/sparsetable
 cat > src/main.stet <<'STET'
 import json { Json }
 import random
-import local/sparsetable { Cell, pack, pack_compact }
+import local/sparsetable { Cell, CompactTable, change_cell, pack, pack_compact }
 
 type Action = error | shift(Int)
 Action is Json
@@ -52,8 +52,20 @@ fn print_actions() {
   Console.print(json.encode(pack_compact(5, 4, cells, "e", (a, b) => a == b, a => a.starts_with("r"))))
 }
 
+// Prints the JSON of a compact table that was saved before cells could be changed, after two changes.
+fn print_changed() {
+  saved = `{"columns":5,"defaults":["r1","r2","e"],"offsets":[1,0,-1],"row_sets":[0,1,2],`
+    + `"slot_sets":[2,0,2],"values":["s2","s1","s2"]}`
+
+  var actions = json.decode<CompactTable<Text>>(saved)
+  change_cell(edit actions, 0, 0, "s7", "e", (a, b) => a == b)
+  change_cell(edit actions, 2, 4, "r5", "e", (a, b) => a == b)
+  Console.print(json.encode(actions))
+}
+
 fn main() {
   print_actions()
+  print_changed()
   print_tables<u8>("u8", [0, 7, 255])
   print_tables<i8>("i8", [0, -128, 127])
   print_tables<u16>("u16", [0, 7, 65535])
@@ -94,6 +106,11 @@ lines = open("tables", encoding="utf-8")
 actions = reader.load(next(lines))
 found = [" ".join(reader.get_compact(actions, row, column) for column in range(4)) for row in range(5)]
 assert found == ["s1 r1 s2 r1", "s1 r2 s2 r2", "s1 e s2 e", "s1 e s3 e", "e s1 e s2"], found
+
+changed = reader.load(next(lines))
+assert (len(changed["offsets"]), changed["columns"]) == (3, 5)
+found = [" ".join(reader.get_compact(changed, row, column) for column in range(5)) for row in range(3)]
+assert found == ["s7 r1 r1 r1 r1", "r2 r2 r2 r2 r2", "e s2 e s2 r5"], found
 
 seen = set()
 for line in lines:
