@@ -16,6 +16,22 @@ internal fn Row.put<T: Owned + Copy>(
   value: T,
   equal: pure fn(T, T) -> Bool,
 ) {
+  proved require is_ordered(@entries)
+  claim never panics
+  claim is_ordered(@entries) and identical(@default, old @default)
+  claim has_column(@entries, column) == not equal(value, @default)
+  claim every entry in old @entries {
+    entry.column == column or any kept in @entries { identical(kept, entry) }
+  }
+
+  claim every entry in @entries {
+    if entry.column == column {
+      identical(entry.value, value)
+    } else {
+      any source in old @entries { identical(source, entry) }
+    }
+  }
+
   @entries.retain(entry => entry.column != column)
   if equal(value, @default) { return }
   at = @entries.partition_point(entry => entry.column < column)

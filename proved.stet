@@ -4,7 +4,7 @@
 import bytes
 import json
 import ./proofs/order  // Its lemmas are proved for Ints, under every test.
-import ./sparsetable { Cell, CompactTable, Table, pack, pack_compact }
+import ./sparsetable { Cell, CompactTable, Table, change_cell, pack, pack_compact }
 
 pub fn pack_ints(rows: Int, columns: Int, cells: [Cell<Int>], blank: Int) -> Table<Int> {
   pack(rows, columns, cells, blank, (a, b) => a == b)
@@ -89,4 +89,36 @@ pub proof fn saved_compact_tables_read_back(
   claim identical(bytes.try_decode<CompactTable<F64>>(bytes.encode(floats)), some(floats))
   claim identical(json.try_decode<CompactTable<Int?>>(json.encode(optionals)), some(optionals))
   claim identical(bytes.try_decode<CompactTable<Int?>>(bytes.encode(optionals)), some(optionals))
+}
+
+pub fn change_int_by(
+  edit packed: CompactTable<Int>,
+  row: Int,
+  column: Int,
+  value: Int,
+  blank: Int,
+  equal: pure fn(Int, Int) -> Bool,
+) {
+  change_cell(edit packed, row, column, value, blank, equal)
+}
+
+// A changed cell reads as its new value once the table is saved and loaded, in both formats.
+pub fn changed_text_reads_back(
+  edit packed: CompactTable<Text>,
+  row: Int,
+  column: Int,
+  value: Text,
+  blank: Text,
+) {
+  claim if succeeds {
+    json.try_decode<CompactTable<Text>>(json.encode(packed)) is some(loaded)
+      and loaded.get(row, column) == value
+  }
+
+  claim if succeeds {
+    bytes.try_decode<CompactTable<Text>>(bytes.encode(packed)) is some(loaded)
+      and loaded.get(row, column) == value
+  }
+
+  change_cell(edit packed, row, column, value, blank, (a, b) => a == b)
 }

@@ -267,6 +267,40 @@ pub fn change_cell<T: Owned + Copy>(
   blank: T,
   equal: pure fn(T, T) -> Bool,
 ) fails PackError {
+  spec before = old compact_table
+  spec is_inside = 0 <= row < before.rows() and 0 <= column < before.columns
+  spec was_equal = before.get(row, column) is some(found) and equal(value, found)
+
+  claim never panics
+  claim terminates
+  claim compact_table.columns == before.columns
+    and identical(compact_table.defaults, before.defaults)
+
+  // The cell reads as the new value, and every other reads as it did.
+  claim if succeeds and is_equivalence(equal) {
+    compact_table.get(row, column) is some(found) and equal(value, found)
+  }
+
+  claim if is_equivalence(equal) {
+    every other_row in 0..before.rows() {
+      every other_column in 0..before.columns {
+        (other_row == row and other_column == column)
+          or (before.get(other_row, other_column) is some(was)
+            and compact_table.get(other_row, other_column) is some(found)
+            and equal(was, found))
+      }
+    }
+  }
+
+  // A change that's refused or isn't needed leaves the arrays alone.
+  claim if fails or was_equal { identical(compact_table, before) }
+
+  // It only fails for a fault that's really there.
+  claim succeeds == (is_inside and before.rows() <= 1 << 31)
+  claim (fails :bad_dimensions) == (before.rows() > 1 << 31)
+  claim fails :bad_dimensions or fails :outside(_) or succeeds
+  claim if fails :outside(at) { at.row == row and at.column == column }
+
   // Packing never gives this many rows, but they can be loaded, and a set's number wouldn't fit.
   if compact_table.rows() > packed.max_rows { fail :bad_dimensions }
   current = compact_table.get(row, column) else fail :outside(Position { row, column })
