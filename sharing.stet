@@ -57,6 +57,15 @@ internal fn lay_out_shared<T: Owned + Copy>(
         })
   }
 
+  // A row's set has no slot for a cell that isn't one of the row's entries.
+  claim if is_equivalence(equal) {
+    every at, row in old rows {
+      every slot, set in result.slot_sets {
+        if set == result.row_sets[at] { has_column(row.entries, slot - result.offsets[at]) }
+      }
+    }
+  }
+
   claim result.values.size <= old rows.size * columns and result.slot_sets.last() != no_owner
 
   tops = topmost_alike(rows, equal)

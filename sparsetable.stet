@@ -295,6 +295,40 @@ pub fn change_cell<T: Owned + Copy>(
   // A change that's refused or isn't needed leaves the arrays alone.
   claim if fails or was_equal { identical(compact_table, before) }
 
+  // After any other, rows with the same entries have one set, as they do after packing. A slot is
+  // only spent on an entry, so a cell that's changed to its row's default has none.
+  claim if succeeds and not was_equal and is_equivalence(equal) {
+    every a in 0..before.rows() {
+      every b in 0..before.rows() {
+        if have_same_entries(compact_table, a, b, equal) {
+          compact_table.row_sets[a] == compact_table.row_sets[b]
+            and compact_table.offsets[a] == compact_table.offsets[b]
+        }
+      }
+    }
+  }
+
+  claim if succeeds and not was_equal and is_equivalence(equal) {
+    every slot, set in compact_table.slot_sets {
+      set == no_owner
+        or (0 <= set < before.rows()
+          and compact_table.row_sets[set] == set
+          and 0 <= slot - compact_table.offsets[set] < before.columns
+          and not equal(compact_table.values[slot], before.defaults[set]))
+    }
+  }
+
+  claim if succeeds and not was_equal and is_equivalence(equal) {
+    (compact_table.slot_sets.get(compact_table.offsets[row] + column)
+        == compact_table.row_sets[row])
+      == not equal(value, before.defaults[row])
+  }
+
+  claim if succeeds and not was_equal {
+    compact_table.values.size <= before.rows() * before.columns
+      and compact_table.slot_sets.last() != no_owner
+  }
+
   // It only fails for a fault that's really there.
   claim succeeds == (is_inside and before.rows() <= 1 << 31)
   claim (fails :bad_dimensions) == (before.rows() > 1 << 31)
@@ -309,5 +343,16 @@ pub fn change_cell<T: Owned + Copy>(
   // The row may have to leave a set or join one, so its slots can't just be written over.
   var rows = unpacking.rows_of(compact_table, equal)
   rows[row].put(column, value, equal)
+  spec unshared = rows
   compact_table = sharing.lay_out_shared(rows, compact_table.columns, blank, equal)
+  prove every a in 0..before.rows() {
+    every b in 0..before.rows() {
+      if is_equivalence(equal) and have_same_entries(compact_table, a, b, equal) {
+        compact_table.row_sets[a] == compact_table.row_sets[b]
+          and compact_table.offsets[a] == compact_table.offsets[b]
+      }
+    }
+  } by {
+    sharing.same_entries_agree(compact_table, unshared, a, b, equal)
+  }
 }
