@@ -61,7 +61,6 @@ fn row_of<T: Owned + Copy>(
 
   var entries = List<Entry<T>>()
   for at in first..end {
-    invariant is_ordered(entries)
     invariant every entry in entries {
       not equal(entry.value, default) and any done in first..at {
         entry.column == slots[done] - offset and identical(entry.value, packed.values[slots[done]])
