@@ -205,6 +205,14 @@ Of `pack_compact`:
 - What's said above of how `pack` fails, ends and never panics holds for it too.
 - The function that chooses one row's default leaves as few entries as the blank or any listed value would, if `may_spread` agrees on equal values. That the table gets those defaults is only tested.
 
+Of `change_cell`, on any compact table, even a damaged one:
+- The cell reads as the new value, and every other cell as it did, or as something that your test calls equal. The dimensions and the defaults stay the same.
+- If the change is refused, or the cell was already equal to the value, the arrays stay exactly as they were.
+- After any other change, rows with the same entries have the same set and offset, and a slot is only spent on an entry of a set. The changed cell has a slot unless it's equal to its row's default. There are at most `rows * columns` slots, and the last is in use.
+- It fails if the cell is outside the table or there are over 2^31 rows, and for no other reason. The position that it reports is the one that you gave.
+- It always ends and never panics, as long as that's true of your test. It can still run out of memory.
+- In a table of Texts under `==`, the cell still reads as the new value once Stet has saved and loaded it, as JSON or bytes.
+
 Of a `Table` and a `CompactTable`:
 - `get` always ends and never panics, even on arrays that were loaded. It returns none for a cell outside the table, and for no other. The compiler also checks that it doesn't allocate, though not in your own build or in JavaScript.
 - A table of Ints, Texts, F64s or optional Ints that Stet saves as JSON or bytes reads back in Stet as it was.
@@ -213,13 +221,14 @@ Of a `Table` and a `CompactTable`:
 - The rules of `pack` and `get` are proved for Ints, under any test that's reflexive, symmetric and transitive.
 - All but the one about order are also proved for Texts under `==`, F64s by their bits, and a record under a test that ignores a field.
 - The rules of `pack_compact` and its `get` are proved for Ints, under any such test and any `may_spread`. All but the one about order are also proved for Texts under `==`.
+- The rules of `change_cell` are proved for Ints under any such test, and for Texts under `==`.
 
 They rest on what Stet's own library claims, as for its sort and its formats.
 
 **Only tested:**
 - A lookup takes constant time. `get` has no loop, and a test of millions of lookups would time out if it searched.
 - The fullest rows are placed first. This, and how ties between defaults or between rows are settled, is compared with a slow, plain packer, for both ways.
-- In a compact table, the topmost row supplies a set's values, each set is as far left as it fits, and an unused slot holds the blank.
+- In a compact table, the topmost row supplies a set's values, each set is as far left as it fits, and an unused slot holds the blank, both after packing and after a change.
 - Which of a cell's equal values is used, and which of several faults is reported.
 - Loading refuses a file that's cut short, arrays whose sizes don't match, a column count or an offset that's out of range, and a table of the other kind.
 - The Python above reads every cell of a saved table of either kind, and of a changed one. The parser and the change above print what their comments say.
