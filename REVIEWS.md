@@ -29,3 +29,21 @@ The owner has since settled the six that were open questions, all as the package
 | Many rows have a long run, and no two have the same shape | Row n has columns 0 to 999, and column 1,000 + n. 1,000 rows take 0.7 s, and 10,000 take 100 s. | Give up on a gap after some tries, which makes the arrays larger. |
 | Saving awkward values | A reader that holds numbers as floats rounds an offset past 2^53. Saving a `Table<Int??>` is refused as the program is built. | Nothing. Both come from Stet's formats. |
 | A large table in a `const` | The benchmark's parser table builds with 2,000 rows. With 4,000 or its full 7,000, the build stops at Stet's limit of a billion steps. | Save it as bytes and `embed` those, which builds in 0.5 s. README.md now says so. |
+
+## 2027-01-06: a review of compact tables and changes
+I found no bug. I read the spec, the tickets, the code and the claims, and called the package from other projects.
+- **Answers:** 30,000 random tables and 360,000 changes, against a packer written in Python from the tickets. They had many ties and like rows, repeated cells, odd text, a test that ignores case, and changes just outside the table. A fifth were damaged. Each was saved and loaded before every change, and read by README.md's reader after it.
+- **Values:** twelve types, such as bytes, floats, optionals, variants and an empty record, each changed, saved and loaded. I also tried a new value that's borrowed from the same table, NaN as the blank, a change with the wrong blank, and the last of 2^56 columns.
+- **Sizes:** eighteen shapes, of up to 27 million cells or 5 million rows. The slowest packed in 6 s, and every 7,000 × 550 one in under 2 s. A change took about as long as packing, or less.
+- **Builds:** the tests as JavaScript and as Wasm, a change in a `const`, and importers' releases under `must not panic`.
+
+### For the owner to decide
+README.md already named all but the second.
+
+| Case | What I saw | What could be done |
+|-|-|-|
+| README.md's Python reader is asked for a cell outside the table | In the table `s1 r1 . r1 .`, `. . r2 . .`, `. s2 . s2 .`, row 0, column 5 reads as `r1`, and row -1, column 1 as `s2`, with no error. Row 3 raises IndexError. README.md says that the reader is for cells inside the table, but case 7 of the ticket on changes could mean that it too gives nothing for row 3 and column 5. A parser that passed it an unknown token would reduce. | Have the reader test the row and the column, as `get` does. |
+| An importer says `must not panic`, and calls `change_cell` | Put that line above README.md's example of a change, and `stet release` refuses it: "`change_cell` may panic". It does for Ints and a variant too, while `pack` and `pack_compact` are released with all three. I saw no panic, and the importer's own `claim never panics` about the same call is proved, so the fault may be Stet's. | Find out why it's refused. Today the importer can say `must only panic explicitly`, and README.md now says so. |
+| A small saved table has many rows that share | 200,000 rows that share 550 entries are 1.2 MB of JSON, and one change takes 3 GB and 1 s. With 7,000 rows it takes 100 MB. | Copy each set's entries once, and not each row's. |
+| A table that's written by hand has one set at many offsets | In a 5,000 × 5,000 band, where each row is the one above moved left by one, one change turns 10,000 slots into 25 million, and takes 900 MB. | Leave alone the rows that a change doesn't touch. Packing never gives such a table. |
+| A change is far from its row's other entries | At 10^8 columns away it takes 1.1 GB. At 2^56 the program stops as out of memory. | Nothing, since the owner has settled that there's no limit on slots. |
