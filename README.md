@@ -188,47 +188,50 @@ These are from bench/main.stet, on random tables in which half of the values may
 | 2,000 × 1,000,000 | 1,007,000 | 23,302,000 | 17 s | 22,416,000 | 17 s |
 
 ## What's proved
-Of `pack`:
-- Every listed cell reads back as its value and every other cell as the blank, or as something that your test calls equal to that.
-- It fails if the dimensions are bad, or a cell is outside the table or has conflicting values, and for no other reason. The position that it reports really has that fault.
-- It always ends and never panics, as long as that's true of your test. It can still run out of memory.
-- No value is commoner in a row than the row's default, and no slot is spent on a value that's equal to its row's default.
-- There are at most `rows * columns` slots. The last is in use, an unused one holds the blank, and no row could be moved left into a gap.
-- Reordering the cells, repeating one exactly, or listing more or fewer blanks gives the very same arrays. That isn't so if one cell is listed with two different values that your test calls equal.
+The code is generic, but each proof is for given types of value, which are in proved.stet. Any other type, such as the parser's `Action` above, runs the same code without a proof.
 
-Of `pack_compact`:
-- Every listed cell reads back, blanks included. Any other reads as its row's default if that may spread, and otherwise as the blank. Here too, a cell may read as something that your test calls equal.
-- A row's default is the blank, or a value that's listed in that row.
-- Rows with the same entries have the same set and offset, and a slot is only spent on an entry of a set. So they never take slots twice.
+| The rules about | Are proved for |
+|-|-|
+| `pack`, `pack_compact`, `change_cell` and `get` | Ints under any test that's reflexive, symmetric and transitive, and Texts under `==`. `may_spread` can be any test. |
+| `pack` and its `get` | Also F64s compared by their bits, and a record under a test that ignores a field. |
+| Reordering cells, repeating them or listing blanks | Ints only. |
+| Saving and loading | Ints, Texts, F64s and optional Ints. |
+
+Below, a cell "reads as" a value if a lookup gives that value, or one that your test calls equal to it. The proofs rest on what Stet's own library claims, as for its sort and its formats.
+
+Packing, a change and a lookup always end and never panic, as long as that's true of your tests. Even so, Stet won't release a program that calls `change_cell` under `must not panic`, so use `must only panic explicitly` there. Packing or a change can also run out of memory.
+
+Both ways to pack:
+- Every listed cell reads as its value, even if that's the blank.
+- Packing fails if the dimensions are bad, or a cell is outside the table or has conflicting values, and for no other reason. The position that it reports really has that fault.
+- Reordering the cells, or repeating one exactly, gives the very same arrays. That isn't so if one cell is listed with two different values that your test calls equal.
 - There are at most `rows * columns` slots, and the last is in use.
-- Reordering the cells or repeating one exactly gives the very same arrays, with the same exception as for `pack`.
-- What's said above of how `pack` fails, ends and never panics holds for it too.
-- The function that chooses one row's default leaves as few entries as the blank or any listed value would, if `may_spread` agrees on equal values. That the table gets those defaults is only tested.
 
-Of `change_cell`, on any compact table, even a damaged one:
-- The cell reads as the new value, and every other cell as it did, or as something that your test calls equal. The dimensions and the defaults stay the same.
-- If the change is refused, or the cell was already equal to the value, the arrays stay exactly as they were.
-- After any other change, rows with the same entries have the same set and offset, and a slot is only spent on an entry of a set. The changed cell has a slot unless it's equal to its row's default. There are at most `rows * columns` slots, and the last is in use.
+`pack`:
+- An unlisted cell reads as the blank, and listing it as the blank gives the very same arrays.
+- No value is commoner in a row than the row's default, and a cell that's equal to the default takes no slot.
+- No row could be moved left into a gap, and an unused slot holds the blank.
+
+`pack_compact`:
+- An unlisted cell reads as its row's default if that may spread, and otherwise as the blank.
+- A row's default is the blank, or a value that's listed in that row.
+- Rows with the same entries share their slots, and every slot that's used holds an entry.
+- The function that chooses a row's default leaves the fewest entries, if `may_spread` agrees on equal values. That the table gets those defaults is only tested.
+
+`change_cell`, even on a damaged table:
+- The cell reads as the new value, and every other cell as it did. The dimensions and the defaults stay the same.
 - It fails if the cell is outside the table or there are over 2^31 rows, and for no other reason. The position that it reports is the one that you gave.
-- It always ends and never panics, as long as that's true of your test. It can still run out of memory.
-- In a table of Texts under `==`, the cell still reads as the new value once Stet has saved and loaded it, as JSON or bytes.
+- If the change is refused, or the cell was already equal to the value, the arrays stay exactly as they were.
+- After any other change, rows with the same entries share their slots, and every slot that's used holds an entry. A cell that's changed to its row's default takes none. There are at most `rows * columns` slots, and the last is in use.
 
-Of a `Table` and a `CompactTable`:
-- `get` always ends and never panics, even on arrays that were loaded. It returns none for a cell outside the table, and for no other. The compiler also checks that it doesn't allocate, though not in your own build or in JavaScript.
-- A table of Ints, Texts, F64s or optional Ints that Stet saves as JSON or bytes reads back in Stet as it was.
-
-**Where the proofs stop.** The code is generic, but each proof is for given types, which are in proved.stet:
-- The rules of `pack` and `get` are proved for Ints, under any test that's reflexive, symmetric and transitive.
-- All but the one about order are also proved for Texts under `==`, F64s by their bits, and a record under a test that ignores a field.
-- The rules of `pack_compact` and its `get` are proved for Ints, under any such test and any `may_spread`. All but the one about order are also proved for Texts under `==`.
-- The rules of `change_cell` are proved for Ints under any such test, and for Texts under `==`.
-
-They rest on what Stet's own library claims, as for its sort and its formats.
+Lookups and saving, for both kinds of table:
+- `get` returns none for a cell outside the table, and for no other, even on damaged arrays that were loaded.
+- A table that Stet saves as JSON or bytes reads back in Stet as it was. So a changed cell keeps its new value.
 
 **Only tested:**
-- A lookup takes constant time. `get` has no loop, and a test of millions of lookups would time out if it searched.
-- The fullest rows are placed first. This, and how ties between defaults or between rows are settled, is compared with a slow, plain packer, for both ways.
-- In a compact table, the topmost row supplies a set's values, each set is as far left as it fits, and an unused slot holds the blank, both after packing and after a change.
+- A lookup takes constant time. `get` has no loop, and a test of millions of lookups would time out if it searched. The compiler checks that it doesn't allocate, though not in your own build or in JavaScript.
+- A compact table is tightly packed, both after packing and after a change. The proofs would allow any number of unused slots, up to the size of the table. That each set is as far left as it fits is compared with a slow, plain packer.
+- The same packer checks that the fullest rows go first and how ties are settled, for both ways. For a compact table, it also checks that the topmost row supplies a set's values, and that an unused slot holds the blank.
 - Which of a cell's equal values is used, and which of several faults is reported.
 - Loading refuses a file that's cut short, arrays whose sizes don't match, a column count or an offset that's out of range, and a table of the other kind.
 - The Python above reads every cell of a saved table of either kind, and of a changed one. The parser and the change above print what their comments say.
