@@ -47,3 +47,22 @@ README.md already named all but the second.
 | A small saved table has many rows that share | 200,000 rows that share 550 entries are 1.2 MB of JSON, and one change takes 3 GB and 1 s. With 7,000 rows it takes 100 MB. | Copy each set's entries once, and not each row's. |
 | A table that's written by hand has one set at many offsets | In a 5,000 × 5,000 band, where each row is the one above moved left by one, one change turns 10,000 slots into 25 million, and takes 900 MB. | Leave alone the rows that a change doesn't touch. Packing never gives such a table. |
 | A change is far from its row's other entries | At 10^8 columns away it takes 1.1 GB. At 2^56 the program stops as out of memory. | Nothing, since the owner has settled that there's no limit on slots. |
+
+## 2027-01-06: a review of real tables, saved files and other hosts
+I found no bug. I looked where the last review didn't, and called the package from other projects.
+- **Parsers:** the LR(1) tables of 1,000 random grammars, each on every text of up to 6 tokens. Packed either way, and with a shift changed to an error, each parsed as the unpacked table did. Changing the shift back gave the first arrays. README.md's parser was right on 797,000 texts, and on some that aren't ASCII.
+- **Other tables:** Unicode's categories and names, tries, a grid's matrix, graphs of up to 10 million edges, columns that are multiples of 2^32, and a table whose values are tables.
+- **Damaged files:** 20 million copies of saved tables, in JSON and bytes, with bytes changed, added or dropped. A million loaded, and none as the other kind. No lookup or change crashed, and each change kept the other cells. A file that holds a table twice is refused.
+- **Earlier versions:** 3,000 tables are saved byte for byte as three earlier versions saved them, one of which had compact tables. `pack` is no slower than it was before those, and an importer that has recorded its saved types still releases after an upgrade.
+- **Hosts:** 3,000 tables and their changes gave the same answers in JavaScript, in Wasm and from eight Python threads, with columns around 2^31, 2^32, 2^53 and 2^56. Eight tasks each changed a copy of an embedded 7,000 × 550 table, and none saw another's change.
+- **Bad tests:** 100,000 random tests, mostly not reflexive, symmetric or transitive, crashed neither packing nor a change.
+
+### For the owner to decide
+README.md warns of the cause of all but the last.
+
+| Case | What I saw | What could be done |
+|-|-|-|
+| A trie is packed compactly | A trie of 100,000 random words over 26 letters, some much commoner than others, has 399,000 rows. Most have one entry, and no two have the same. `pack` takes 0.5 s. `pack_compact` takes 4 minutes for the same number of slots, and one change takes as long again. With 300,000 words I stopped the run after 17 minutes. It's README.md's case of many rows with entries in the same columns, but an ordinary dictionary meets it. | Let the caller give a hash, which would find the same sets. Or say in README.md that a trie should use `pack`. The owner has settled that small arrays matter more than quick packing. |
+| The test allows a small difference, and a table is changed many times | Take floats as equal within 0.1, and pack the rows `1.0 . .` and `1.0 . .` with a blank of 0 and nothing spreading. Change row 0, column 0 to 0, 1.05, 0, 1.1, and so on to 2. Row 1 was never changed, but its 1.0 now reads as 2, with no error. Packing alone kept every listed cell within its test's tolerance, in 100,000 random tables of Ints. README.md asks for a transitive test, which this isn't, though test/importer.sh uses one like it. | Say in README.md that a tolerance isn't transitive, and that its errors add up over changes. Or have a changed row take the values of the set that it joins. |
+| A change is given a looser test than packing was | Pack `s1 . .`, `S1 . .`, `. E .` and `. . .` exactly, with the blank `e` and nothing spreading. Change row 3, column 2 to `s9` under a test that ignores case. Row 1's `S1` now reads as `s1`, and row 2's `E` as `e`. README.md says to pass the same test, but a saved table doesn't record it, and the ticket's case 5 passes a looser one. | Leave alone the rows that a change doesn't touch. |
+| The value's type gets a new version after a table is saved as JSON | Save a table of `Item { price: 3 }` by `json.encode`, as README.md does. Then give `Item` a version 2, whose `upgrade` turns dollars into cents. A table inside a record that says `is_saved = true` loads with 300. One of either kind that was saved alone loads with 3, and the release passes. That's Stet's rule for any JSON that isn't marked as saved. Stet does refuse the program if no saved type holds an `Item`, or if the table was saved as bytes and its type recorded. | Say in README.md to save a table inside such a record if its values' type may change. |
