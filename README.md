@@ -199,7 +199,7 @@ The code is generic, but each proof is for given types of value, which are in pr
 
 Below, a cell "reads as" a value if a lookup gives that value, or one that your test calls equal to it. The proofs rest on what Stet's own library claims, as for its sort and its formats.
 
-Packing, a change and a lookup always end and never panic, as long as that's true of your tests. Even so, Stet won't release a program that calls `change_cell` under `must not panic`, so use `must only panic explicitly` there. Packing or a change can also run out of memory.
+Packing, a change and a lookup always end and never panic, as long as that's true of your tests. Packing or a change can still run out of memory.
 
 Both ways to pack:
 - Every listed cell reads as its value, even if that's the blank.
@@ -237,3 +237,4 @@ Lookups and saving, for both kinds of table:
 - The Python above reads every cell of a saved table of either kind, and of a changed one. The parser and the change above print what their comments say.
 - A parser's table packs compactly in a few seconds at most, and a change is as quick.
 - A small table can be packed in a `const`.
+- A program that says `must not panic` is released, if it packs, saves, loads, changes and reads tables.

@@ -50,7 +50,9 @@ fn row_of<T: Owned + Copy>(
   slots: [Size],
   equal: pure fn(T, T) -> Bool,
 ) -> Row<T> {
-  proved require row < packed.rows(), are_slots_of(packed.slot_sets, packed.row_sets[row], slots)
+  // If this were a `proved require`, an importer's `must not panic` couldn't clear the index below.
+  require row < packed.rows()
+  proved require are_slots_of(packed.slot_sets, packed.row_sets[row], slots)
   claim never panics
   claim is_row_of(packed, row, result, equal)
 
