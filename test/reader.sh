@@ -40,15 +40,20 @@ fn print_tables<T: Owned + Copy + Json>(name: Str, choices: [T]) {
   }
 }
 
-// Prints the JSON of a compact table in which reductions spread, and three rows share their slots.
-fn print_actions() {
+fn cells_in(lines: [Str]) -> List<Cell<Text>> {
   var cells = List<Cell<Text>>()
-  for row, line in ["s1 . s2 r1", "s1 r2 s2 .", "s1 . s2 .", "s1 . s3 .", ". s1 . s2"] {
+  for row, line in lines {
     for column, value in line.words().list() {
       if value != "." { cells.push(Cell { row, column, value }) }
     }
   }
 
+  cells
+}
+
+// Prints the JSON of a compact table in which reductions spread, and three rows share their slots.
+fn print_actions() {
+  cells = cells_in(["s1 . s2 r1", "s1 r2 s2 .", "s1 . s2 .", "s1 . s3 .", ". s1 . s2"])
   Console.print(json.encode(pack_compact(5, 4, cells, "e", (a, b) => a == b, a => a.starts_with("r"))))
 }
 
@@ -63,9 +68,19 @@ fn print_changed() {
   Console.print(json.encode(actions))
 }
 
+// Prints the JSON of a parser's table in both forms, and then of a table of optionals.
+fn print_small_tables() {
+  cells = cells_in(["s1 r1 . r1 .", ". . r2 . .", ". s2 . s2 ."])
+  Console.print(json.encode(pack(3, 5, cells, "e", (a, b) => a == b)))
+  Console.print(json.encode(pack_compact(3, 5, cells, "e", (a, b) => a == b, a => a.starts_with("r"))))
+  Console.print(json.encode(pack<Int?>(1, 2, [], none, (a, b) => a == b)))
+  Console.print(json.encode(pack_compact<Int?>(1, 2, [], none, (a, b) => a == b, _ => false)))
+}
+
 fn main() {
   print_actions()
   print_changed()
+  print_small_tables()
   print_tables<u8>("u8", [0, 7, 255])
   print_tables<i8>("i8", [0, -128, 127])
   print_tables<u16>("u16", [0, 7, 65535])
@@ -111,6 +126,19 @@ changed = reader.load(next(lines))
 assert (len(changed["offsets"]), changed["columns"]) == (3, 5)
 found = [" ".join(reader.get_compact(changed, row, column) for column in range(5)) for row in range(3)]
 assert found == ["s7 r1 r1 r1 r1", "r2 r2 r2 r2 r2", "e s2 e s2 r5"], found
+
+for get in [reader.get, reader.get_compact]:
+    actions = reader.load(next(lines))
+    assert get(actions, 0, 0) == "s1"
+    for row, column in [(0, 5), (0, -1), (-1, 1), (3, 0)]:
+        found = get(actions, row, column)
+        assert not isinstance(found, str), f"row {row}, column {column} reads as {found}"
+        assert found is reader.OUTSIDE
+
+for get in [reader.get, reader.get_compact]:
+    optionals = reader.load(next(lines))
+    assert get(optionals, 0, 1) is None
+    assert get(optionals, 0, 2) is reader.OUTSIDE and reader.OUTSIDE is not None
 
 seen = set()
 for line in lines:
