@@ -1,6 +1,7 @@
 #!/bin/sh
 # Saves random tables of many types as JSON, and reads every cell with the Python that's in
-# README.md, for both kinds of table. How a list is written depends on the type of its items.
+# README.md, for both kinds of table. How a list is written depends on the type of its items. Then
+# compares that Python with `get`, in and around tables whose arrays are random.
 set -eu
 
 package=$PWD
@@ -13,7 +14,7 @@ stet add "$package" local/sparsetable
 cat > src/main.stet <<'STET'
 import json { Json }
 import random
-import local/sparsetable { Cell, CompactTable, change_cell, pack, pack_compact }
+import local/sparsetable { Cell, CompactTable, Offset, Table, change_cell, pack, pack_compact }
 
 type Action = error | shift(Int)
 Action is Json
@@ -77,7 +78,37 @@ fn print_small_tables() {
   Console.print(json.encode(pack_compact<Int?>(1, 2, [], none, (a, b) => a == b, _ => false)))
 }
 
+// Prints a line for each pair of tables, with their JSON, and what `get` gives at each position as
+// a list of one value or none. The arrays would load, but are otherwise random.
+fn print_lookups() {
+  var rng = random.new(1)
+  choices: List<Int?> = [none, -1, 0, 1]
+  places = [Int.min_value(), -2, -1, 0, 1, 2, 3, 4, 5, Int.max_value()]
+  for _ in 0..200 {
+    (rows, columns, slots) = (rng.below(5), rng.below(5), rng.below(10))
+    defaults = List<Int?>.filled_by(rows, _ => choices[rng.below(4)])
+    offsets = List<Offset>.filled_by(rows, _ => rng.below(16) - 5)
+    row_sets = List.filled_by(rows, _ => i32(rng.below(5) - 1))
+    owners = List.filled_by(slots, _ => i32(rng.below(5) - 1))
+    values = List<Int?>.filled_by(slots, _ => choices[rng.below(4)])
+    packed = Table { columns, defaults, offsets, owners, values }
+    compact = CompactTable { columns, defaults, offsets, row_sets, slot_sets: owners, values }
+
+    var lookups = List<(Int, Int, List<Int?>, List<Int?>)>()
+    for row in places {
+      for column in places {
+        lookups.push((row, column, listed(packed.get(row, column)), listed(compact.get(row, column))))
+      }
+    }
+
+    Console.print("{json.encode(packed)}\t{json.encode(compact)}\t{json.encode(lookups)}")
+  }
+}
+
+fn listed(found: Int??) -> List<Int?> { if found is some(value) { [value] } else { [] } }
+
 fn main() {
+  print_lookups()
   print_actions()
   print_changed()
   print_small_tables()
@@ -118,6 +149,16 @@ choices = {
 }
 
 lines = open("tables", encoding="utf-8")
+for _ in range(200):
+    ordinary, compact, lookups = next(lines).split("\t")
+    for row, column, in_ordinary, in_compact in json.loads(lookups):
+        for saved, get, expected in [
+            (ordinary, reader.get, in_ordinary),
+            (compact, reader.get_compact, in_compact),
+        ]:
+            found = get(reader.load(saved), row, column)
+            assert [found] == (expected or [reader.OUTSIDE]), f"{saved}: {row}, {column} is {found}"
+
 actions = reader.load(next(lines))
 found = [" ".join(reader.get_compact(actions, row, column) for column in range(4)) for row in range(5)]
 assert found == ["s1 r1 s2 r1", "s1 r2 s2 r2", "s1 e s2 e", "s1 e s3 e", "e s1 e s2"], found
