@@ -8,7 +8,7 @@ Of both ways to pack:
 1. A lookup takes constant time and never crashes. Outside the table it gives nothing, and not a default.
 2. The same listed cells pack into the same arrays, whatever order I give them in.
 3. A cell that's outside the table, or that has two different values, is reported and never silently dropped. A table with neither is packed.
-4. Arrays that I saved or embedded answer as the table that I packed did, even if I saved them with an earlier version.
+4. Arrays that I saved or embedded answer as the table that I packed did, even if I saved them with an earlier version. README.md's reader answers as a lookup does, inside the table and outside it.
 
 Of an ordinary table:
 

@@ -131,10 +131,12 @@ It works on any compact table that loads, and a damaged one just keeps its wrong
 ## The arrays
 `get(row, column)` returns a cell's value, or none if it's outside the table. `rows()` and `columns` are the dimensions, and `values.size` is the number of slots, used or not.
 
-A `Table` or a `CompactTable` is plain data, which you can save as JSON or bytes, or write out as a literal. Another language needs only a few lines to read it. In Python, for a cell that's inside the table:
+A `Table` or a `CompactTable` is plain data, which you can save as JSON or bytes, or write out as a literal. Another language needs only a few lines to read it. This Python answers as `get` does. For any cell outside the table it returns `OUTSIDE`, which no cell can hold, so test for that with `is`. `None` is a cell's value, in a table of optionals.
 
 ```python
 import base64, json
+
+OUTSIDE = object()
 
 def load(text):
     table = json.loads(text)
@@ -143,13 +145,20 @@ def load(text):
         table["values"] = base64.b64decode(table["values"])
     return table
 
+def is_inside(table, row, column):
+    return 0 <= row < len(table["offsets"]) and 0 <= column < table["columns"]
+
 def get(table, row, column):
+    if not is_inside(table, row, column):
+        return OUTSIDE
     slot = table["offsets"][row] + column  # An offset may be negative.
     if 0 <= slot < len(table["owners"]) and table["owners"][slot] == row:
         return table["values"][slot]
     return table["defaults"][row]
 
 def get_compact(table, row, column):
+    if not is_inside(table, row, column):
+        return OUTSIDE
     slot = table["offsets"][row] + column
     if 0 <= slot < len(table["slot_sets"]) and table["slot_sets"][slot] == table["row_sets"][row]:
         return table["values"][slot]
@@ -234,7 +243,7 @@ Lookups and saving, for both kinds of table:
 - The same packer checks that the fullest rows go first and how ties are settled, for both ways. For a compact table, it also checks that the topmost row supplies a set's values, and that an unused slot holds the blank.
 - Which of a cell's equal values is used, and which of several faults is reported.
 - Loading refuses a file that's cut short, arrays whose sizes don't match, a column count or an offset that's out of range, and a table of the other kind.
-- The Python above reads every cell of a saved table of either kind, and of a changed one. The parser and the change above print what their comments say.
+- The Python above reads every cell of a saved table of either kind, and of a changed one. It answers as `get` does inside the table and outside it, even on damaged arrays. The parser and the change above print what their comments say.
 - A parser's table packs compactly in a few seconds at most, and a change is as quick.
 - A small table can be packed in a `const`.
 - A program that says `must not panic` is released, if it packs, saves, loads, changes and reads tables.
