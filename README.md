@@ -4,8 +4,12 @@ A Stet package that packs a sparse two-dimensional table into flat arrays, such 
 Add it to your project with `stet add PATH/TO/THIS/FOLDER local/sparsetable`, and then:
 
 ```stet
-import json
+import json { Json }
 import local/sparsetable { Cell, Table }
+
+// Save a table inside a type of your own that's marked as saved.
+type SavedTable = distinct Table<Text>
+SavedTable is Json { is_saved = true }
 
 fn main() {
   cells: List<Cell<Text>> = [
@@ -21,11 +25,13 @@ fn main() {
   Console.print(actions.get(0, 2) else "outside")  // error
   Console.print(actions.get(2, 0) else "outside")  // outside
 
-  saved = json.encode(actions)
-  loaded = json.decode<Table<Text>>(saved)
+  saved = json.encode(SavedTable(actions))
+  loaded = json.decode<SavedTable>(saved).value
   Console.print("{loaded.defaults} {loaded.values}")  // ["error", "reduce"] ["shift", "accept"]
 }
 ```
+
+**A table that's saved or loaded by itself ignores its values' versions.** If their type gets a second version, say with prices in cents and not dollars, `json.decode<Table<Item>>` skips the `upgrade` and gives the old prices, with no error. That's so for both kinds of table, and for bytes too. So save and load it through a type that says `is_saved = true`, as above, and run `stet accept` to record that type. A record that has the table as a field will also do, but `distinct` keeps the table's own saved form. So it also loads a table that you saved by itself, as long as its values were then at their first version. `stet doc HOW.migrate` has more.
 
 demo/main.stet is a longer example, which packs its table in a `const` as the program is built. Stet limits the work that a constant may take, which the benchmark's parser table exceeds somewhere between 2,000 and 4,000 rows. Save a larger table as bytes, and `embed` those.
 
@@ -173,6 +179,7 @@ Saving keeps -0.0, the infinities and NaN, though not a NaN's sign or payload. A
 
 If you read the JSON in another language:
 - `defaults` and `values` are base64 strings in a table of `u8`, so decode them before you index them. In a table of `Ascii` they're plain strings, with a character for each value.
+- Nothing upgrades a value of an older version. In a type that's marked as saved, a record past its first version has a `stet_version`.
 - NaN and the infinities are strings. `stet doc BYTES.values` says how other types are written.
 - An offset or a column count can be past 2^53, which JavaScript's `JSON.parse` would round.
 
@@ -243,7 +250,8 @@ Lookups and saving, for both kinds of table:
 - The same packer checks that the fullest rows go first and how ties are settled, for both ways. For a compact table, it also checks that the topmost row supplies a set's values, and that an unused slot holds the blank.
 - Which of a cell's equal values is used, and which of several faults is reported.
 - Loading refuses a file that's cut short, arrays whose sizes don't match, a column count or an offset that's out of range, and a table of the other kind.
-- The Python above reads every cell of a saved table of either kind, and of a changed one. It answers as `get` does inside the table and outside it, even on damaged arrays. The parser and the change above print what their comments say.
+- The Python above reads every cell of a saved table of either kind, and of a changed one. It answers as `get` does inside the table and outside it, even on damaged arrays. The examples above print what their comments say.
+- A table of either kind that's saved as in the first example has its values upgraded, and only once. Its JSON is the table's own.
 - A parser's table packs compactly in a few seconds at most, and a change is as quick.
 - A small table can be packed in a `const`.
 - A program that says `must not panic` is released, if it packs, saves, loads, changes and reads tables.

@@ -1,6 +1,6 @@
 #!/bin/sh
-# Runs the parser and the change that are in README.md, and checks that each prints what its comments
-# say.
+# Runs the first example, the parser and the change that are in README.md, and checks that each prints
+# what its comments say.
 set -eu
 
 package=$PWD
@@ -10,8 +10,8 @@ stet new "$work/user" tool empty
 cd "$work/user"
 stet add "$package" local/sparsetable
 
-for section in 'Compact tables' 'Changing a cell'; do
-  sed -n "/^## $section\$/,/^## /p" "$package/README.md" \
+for section in '# sparsetable' '## Compact tables' '## Changing a cell'; do
+  sed -n "/^$section\$/,/^## /p" "$package/README.md" \
     | sed -n '/^```stet$/,/^```$/p' | grep -v '^```' > src/main.stet
   sed -n 's|.*Console.print(.*)  // ||p' src/main.stet > expected
   test -s expected

@@ -39,6 +39,7 @@ fn main() {
   cells = [sparsetable.Cell { row: 0, column: 1, value: Item { price: 3 } }]
   actions: $kind<Item> = sparsetable.$2
 $(documented '^  saved = ')
+  if saved != json.encode(actions) { panic("the saved form isn't the table's own") }
   Console.print(saved)
 }
 STET
