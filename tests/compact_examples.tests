@@ -162,7 +162,9 @@ fn change(edit packed: CompactTable<Text>, row: Int, column: Int, value: Text) {
   change_cell(edit packed, row, column, value, "e", (a, b) => a == b)
 }
 
-fn slots_used(packed: CompactTable<Text>) -> Int { packed.slot_sets.count(set => set != no_owner) }
+fn slots_used<T: Owned>(packed: CompactTable<T>) -> Int {
+  packed.slot_sets.count(set => set != no_owner)
+}
 
 test "a changed cell reads as its new value, which doesn't spread" {
   (row, column, value, found, used) = each(
@@ -255,4 +257,44 @@ test "a copy of an embedded table can be changed" {
   var packed = embedded
   change(edit packed, 1, 0, "e")
   expect lines_of(packed) == ["s1 r1 r1", "e e e"] and embedded.get(1, 0) == "s1"
+}
+
+fn change_ignoring_case(edit packed: CompactTable<Text>, row: Int, column: Int, value: Text) {
+  change_cell(edit packed, row, column, value, "e", (a, b) => a.equals_no_case_ascii(b))
+}
+
+test "a change under a looser test than packing's leaves the other rows exactly as they were" {
+  var packed = pack_lines(["s1 . .", "S1 . .", ". E .", ". . ."])
+  change_ignoring_case(edit packed, 3, 2, "s9")
+  expect lines_of(packed) == ["s1 e e", "S1 e e", "e E e", "e e s9"] and slots_used(packed) == 4
+}
+
+fn is_near(a: Int, b: Int) -> Bool { (a - b).abs() < 10 }
+
+test "repeated changes under a tolerance don't move another row" {
+  cells = [Cell { row: 0, column: 0, value: 100 }, Cell { row: 1, column: 0, value: 100 }]
+  var packed = pack_compact(2, 3, cells, 0, is_near, _ => false)
+  for step in 105..=200 by 5 {
+    for value in [0, step] {
+      change_cell(edit packed, 0, 0, value, 0, is_near)
+      expect packed.get(1, 0) == 100 and packed.get(1, 1) == 0 and packed.get(1, 2) == 0
+    }
+
+    if step == 105 { expect packed.get(0, 0) == 100 and slots_used(packed) == 1 }
+  }
+
+  expect packed.get(0, 0) == 200 and slots_used(packed) == 2
+}
+
+test "a changed row takes the values of a row below that it joins, and numbers their set" {
+  var packed = pack_ignoring_case(["s1 s2 . .", "S1 S3 . ."])
+  change_ignoring_case(edit packed, 0, 1, "s3")
+  expect lines_of(packed) == ["S1 S3 e e", "S1 S3 e e"]
+  expect packed.row_sets == [0, 0] and slots_used(packed) == 2
+}
+
+test "a changed row joins the topmost of the rows that have its entries" {
+  var packed = pack_lines([". . .", "SA . .", "Sa . ."])
+  change_ignoring_case(edit packed, 0, 0, "sa")
+  expect lines_of(packed) == ["SA e e", "SA e e", "Sa e e"] and slots_used(packed) == 2
 }
