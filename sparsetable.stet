@@ -276,6 +276,17 @@ pub fn change_cell<T: Owned + Copy>(
   claim compact_table.columns == before.columns
     and identical(compact_table.defaults, before.defaults)
 
+  // Whatever the test, every other row reads as the very values that it did.
+  claim every other_row in 0..before.rows() {
+    every other_column in 0..before.columns {
+      other_row == row
+        or identical(
+          compact_table.get(other_row, other_column),
+          before.get(other_row, other_column),
+        )
+    }
+  }
+
   // The cell reads as the new value, and every other reads as it did.
   claim if succeeds and is_equivalence(equal) {
     compact_table.get(row, column) is some(found) and equal(value, found)

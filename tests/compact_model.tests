@@ -258,10 +258,9 @@ fn any_set(edit rng: random.Rng) -> i32 {
 }
 
 // The arrays have the right sizes, so they'd load, but are otherwise random.
-test "random changes to a damaged table" (rows: RowCount, columns: FewColumns, seed: u32) {
-  var rng = random.new(seed)
+fn damaged_table(rows: Size, columns: Size, edit rng: random.Rng) -> CompactTable<Value> {
   slots = rng.below(40)
-  damaged = CompactTable {
+  CompactTable {
     columns,
     defaults: List.filled_by(rows, row => Value { key: rng.below(4), origin: row }),
     offsets: List<Offset>.filled_by(rows, _ => match rng.below(10) {
@@ -273,6 +272,34 @@ test "random changes to a damaged table" (rows: RowCount, columns: FewColumns, s
     slot_sets: List.filled_by(slots, _ => any_set(edit rng)),
     values: List.filled_by(slots, slot => Value { key: rng.below(4), origin: rows + slot }),
   }
+}
 
-  check_changes(damaged, edit rng)
+test "random changes to a damaged table" (rows: RowCount, columns: FewColumns, seed: u32) {
+  var rng = random.new(seed)
+  check_changes(damaged_table(rows, columns, edit rng), edit rng)
+}
+
+fn values_in(packed: CompactTable<Value>) -> List<List<Value?>> {
+  List.filled_by(packed.rows(), row => {
+    List<Value?>.filled_by(packed.columns, column => packed.get(row, column))
+  })
+}
+
+// Each change has a new test, with a random answer for each pair of keys.
+test "no test makes a change alter another row" (rows: RowCount, columns: FewColumns, seed: u32) {
+  if rows == 0 or columns == 0 { return }
+  var rng = random.new(seed)
+  grid = grid_of(random_keys(rows, columns, edit rng), columns, [1, 2])
+  var packed = each(grid.packed(grid.cells(edit rng)), damaged_table(rows, columns, edit rng))
+  for step in 0..30 {
+    answers = List.filled_by(36, _ => rng.below(2) == 0)
+    (row, column) = (rng.below(rows), rng.below(columns))
+    value = Value { key: rng.below(6), origin: -2 - step }
+    var expected = values_in(packed)
+    change_cell(edit packed, row, column, value, blank, (a, b) => answers[a.key * 6 + b.key])
+
+    found = values_in(packed)
+    expected[row] = found[row]
+    expect found == expected
+  }
 }
