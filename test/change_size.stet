@@ -1,0 +1,62 @@
+// Changes a cell of large compact tables, within limits on memory and time. The tables are written
+// out as packing would give them, since packing them would take minutes or gigabytes.
+
+import json
+import sparsetable { CompactTable, Offset, change_cell, no_owner }
+import tasks
+
+// Loads the table, and changes it.
+fn changed(
+  packed: CompactTable<Text>,
+  row: Int,
+  column: Int,
+  value: Text,
+  memory: Int,
+  time: Duration,
+) -> CompactTable<Text> {
+  saved = json.encode(packed)
+  tasks.isolated(limits: tasks.Limits { cpu: :total(time), memory }, () => {
+    var loaded = json.decode<CompactTable<Text>>(saved)
+    change_cell(edit loaded, row, column, value, "e", (a, b) => a == b)
+    loaded
+  })
+}
+
+fn slots_used(packed: CompactTable<Text>) -> Int { packed.slot_sets.count(set => set != no_owner) }
+
+fn change_one_of_many_that_share() {
+  packed = CompactTable<Text> {
+    columns: 1_200,
+    defaults: List<Text>.filled(50_000, "e"),
+    offsets: List<Offset>.filled(50_000, 0),
+    row_sets: List.filled(50_000, i32(0)),
+    slot_sets: List.filled(550, i32(0)),
+    values: List.filled_by(550, column => "s{column}"),
+  }
+
+  after = changed(packed, 5, 7, "x", 100_000_000, 2s)
+  if after.get(5, 7) != "x" { panic("the cell wasn't changed") }
+  if after.get(4, 7) != "s7" or after.get(6, 7) != "s7" { panic("another row was changed") }
+  if slots_used(after) != 1_100 { panic("the other rows no longer share") }
+}
+
+fn change_one_of_many_that_differ() {
+  sets = List.filled_by(100_000, row => i32(row))
+  packed = CompactTable<Text> {
+    columns: 26,
+    defaults: List<Text>.filled(100_000, "e"),
+    offsets: List<Offset>.filled_by(100_000, row => row),
+    row_sets: sets,
+    slot_sets: sets,
+    values: List.filled_by(100_000, row => "{row}"),
+  }
+
+  after = changed(packed, 0, 0, "99999", 100_000_000, 2s)
+  if after.row_sets[0] != 0 or after.row_sets[99_999] != 0 { panic("the rows don't share") }
+  if slots_used(after) != 99_999 { panic("the wrong number of slots is used") }
+}
+
+fn main() {
+  change_one_of_many_that_share()
+  change_one_of_many_that_differ()
+}
