@@ -2,7 +2,8 @@
 // out as packing would give them, since packing them would take minutes or gigabytes.
 
 import json
-import sparsetable { CompactTable, Offset, change_cell, no_owner }
+import random
+import sparsetable { Cell, CompactTable, Offset, change_cell, no_owner, pack }
 import tasks
 
 // Loads the table, and changes it.
@@ -56,7 +57,55 @@ fn change_one_of_many_that_differ() {
   if slots_used(after) != 99_999 { panic("the wrong number of slots is used") }
 }
 
+// Each set has its own last value, and its columns are one of a few patterns.
+fn cells_of(sets: Int, entries: Int, edit rng: random.Rng) -> List<Cell<Text>> {
+  patterns = 1 + rng.below(8)
+  var cells = List<Cell<Text>>()
+  for row in 0..sets {
+    gap = 1 + rng.below(patterns)
+    for at in 0..entries {
+      cells.push(Cell {
+        row,
+        column: at * gap,
+        value: "s{if at == entries - 1 { row } else { 0 }}",
+      })
+    }
+  }
+
+  cells
+}
+
+// A change may take memory in proportion to the arrays, and a few times as long as `pack` takes to
+// place the same slots. The rest of the time is for the rows, and for a busy machine.
+fn change_in_proportion(rows: Int, sets: Int, entries: Int, edit rng: random.Rng) {
+  cells = cells_of(sets, entries, edit rng)
+  started = Clock.monotonic()
+  placed = pack(sets, entries * 8, cells, "e", (a, b) => a == b)
+  placing = Clock.monotonic() - started
+
+  packed = CompactTable<Text> {
+    columns: placed.columns,
+    defaults: List<Text>.filled(rows, "e"),
+    offsets: List<Offset>.filled_by(rows, row => placed.offsets[row % sets]),
+    row_sets: List.filled_by(rows, row => i32(row % sets)),
+    slot_sets: placed.owners,
+    values: placed.values,
+  }
+
+  (row, column) = (rng.below(rows), rng.below(packed.columns))
+  Console.print("{rows} rows in {sets} sets of {entries} entries")
+  memory = 400 * (rows + packed.values.size + entries * 8)
+  after = changed(packed, row, column, "x", memory, placing * 4 + 2s)
+  if after.get(row, column) != "x" { panic("the cell wasn't changed") }
+}
+
 fn main() {
+  // These go from one long set that all the rows share, to a short one for each row.
+  var rng = random.new(1)
+  for sets in [1, 10, 100, 1_000, 10_000, 100_000] {
+    change_in_proportion(100_000, sets, 200_000 / sets, edit rng)
+  }
+
   change_one_of_many_that_share()
   change_one_of_many_that_differ()
 }
