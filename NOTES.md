@@ -18,14 +18,15 @@ Of an ordinary table:
 Of a compact table:
 
 7. Every cell that I listed reads back, blanks included. Any other cell reads as the blank, or as a value that I listed in that same row when I packed it, and allowed to spread. A cell that I've changed counts as listed with its new value.
-8. Rows with the same entries never take slots twice, and sharing never changes what a cell reads as. That's so after a change too.
+8. Rows with the same entries never take slots twice, and sharing never changes what a cell reads as. That stays so after changes, if the table is packed and changed under one reflexive, symmetric and transitive test.
 9. After a change, that cell reads as the new value, and still does once the table is saved and loaded.
 10. A change that's refused leaves the table as it was.
 11. Changing a table that loads never crashes, even if it's damaged, short of running out of memory.
+12. A change never alters what any other row reads as, whatever test I pass, even in a damaged table. They're the very same values, and not merely equal ones.
 
 ## Other rules
 The owner has settled these, for both ways:
-- The equality test is taken at its word, in the rules above too. A lookup may give any value that it calls equal to the cell's.
+- The equality test is taken at its word, in the rules above too, apart from rule 12. A lookup may give any value that it calls equal to the cell's.
 - A cell may be repeated with equal values, and the first is used. If they can be told apart, their order may decide which is stored. That's the one exception to rule 2.
 - There's no limit on slots. Two entries that are far apart can run the program out of memory, and so can billions of empty rows. That's the one exception to rule 3.
 - Loading only refuses arrays that could crash a lookup. Other damage may give wrong cells.
@@ -50,6 +51,7 @@ For a compact table:
 For a change to one cell of a compact table:
 - The row keeps its default, even if no cell lists it any more, and the new value doesn't spread. A cell that's changed to the default takes no slot.
 - If the cell already reads as a value that's equal to the new one, the arrays stay exactly as they are, even if they're damaged.
-- Any other change shares and places all the rows again, by the rules above, with the test that it's given. Every other cell reads as it did, even in a damaged table.
-- The new value is stored as it's given, even if it's equal to the blank, unless a row above supplies an equal one.
+- Any other change places all the sets again, by the rules above. Two other rows share afterwards just if they had the same set and offset before.
+- When a change looks for a row with the same entries, a row's entries are the cells that it has slots for. So a cell that wasn't changed keeps its slot, even if the change's test calls it equal to its row's default.
+- The new value is stored as it's given, even if it's equal to the blank, unless the row joins another, which supplies an equal one.
 - A cell that's outside the table is reported with its position. A table with over 2^31 rows, which packing never gives, is refused as having bad dimensions.

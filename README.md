@@ -126,10 +126,12 @@ fn main() {
 }
 ```
 
-- The cell may be listed or not, and the value may be anything, including the blank. It doesn't spread, and every other cell reads as it did, even in a row that shared the changed row's slots.
+- The cell may be listed or not, and the value may be anything, including the blank. It doesn't spread.
+- Every other row reads as the very values that it did, whatever test you pass, even if it shared the changed row's slots.
 - The row keeps its default, even if you change every cell that listed it. A cell that's changed to the default takes no slot.
-- If the cell is already equal to the value, the arrays stay exactly as they are. Otherwise all the rows are shared and placed again, which takes about as long as packing did, and any of the slots may move. The arrays needn't be those that packing afresh would give.
-- As in packing, a cell may come to read as another value that your test calls equal, since the topmost of the rows that share supplies the values.
+- If the cell is already equal to the value, the arrays stay exactly as they are. Otherwise all the slots are placed again, and any of them may move. The arrays needn't be those that packing afresh would give.
+- If the changed row comes to have the same entries as another, it shares that row's slots and takes its values, whether that row is above or below. If there are several, it joins the topmost. The other rows share just as they did.
+- So the changed row's own cells may come to read as other values that your test calls equal. A tolerance, such as "within 10", isn't transitive, so its errors can add up in that row over many changes.
 - It fails with `:outside(position)` if the cell isn't in the table, and leaves the table as it was.
 
 It works on any compact table that loads, and a damaged one just keeps its wrong cells. The one exception is a table of over 2^31 rows, which packing never gives, and which is refused with `:bad_dimensions`.
@@ -192,7 +194,9 @@ Values can only be compared, so `pack_compact` has two more quadratic cases:
 
 The slowest tables of 7,000 × 550 with 200,000 cells that were tried, in test/parser_size.stet, pack compactly in about 0.5 s.
 
-Memory grows with the rows, the listed cells and the slots. A row needs slots from its first entry to its last, so two entries that are billions of columns apart can run the program out of memory. There are never more than `rows * columns` slots, so limit the dimensions if they come from outside. That goes for a change too, which also needs room for a copy of every row's entries, even those that are shared.
+Memory grows with the rows, the listed cells and the slots. A row needs slots from its first entry to its last, so two entries that are billions of columns apart can run the program out of memory. There are never more than `rows * columns` slots, so limit the dimensions if they come from outside. That goes for a change too.
+
+On a table that packing gave, a change needs memory in proportion to the arrays before and after it, and about as long as placing their slots takes. It has neither of `pack_compact`'s own quadratic cases, so a trie of 50,000 words is changed in under 0.1 s. A table that's written by hand may use one set at many offsets, and a change then gives each offset its own slots.
 
 These are from bench/main.stet, on random tables in which half of the values may spread. Random rows are seldom alike, so a real parser's table has more to share. A lookup took 14 to 60 ns, and a change took no longer than packing.
 
@@ -209,6 +213,7 @@ The code is generic, but each proof is for given types of value, which are in pr
 | The rules about | Are proved for |
 |-|-|
 | `pack`, `pack_compact`, `change_cell` and `get` | Ints under any test that's reflexive, symmetric and transitive, and Texts under `==`. `may_spread` can be any test. |
+| What cells read as after a change | Also Ints under any test at all. |
 | `pack` and its `get` | Also F64s compared by their bits, and a record under a test that ignores a field. |
 | Reordering cells, repeating them or listing blanks | Ints only. |
 | Saving and loading | Ints, Texts, F64s and optional Ints. |
@@ -235,10 +240,13 @@ Both ways to pack:
 - The function that chooses a row's default leaves the fewest entries, if `may_spread` agrees on equal values. That the table gets those defaults is only tested.
 
 `change_cell`, even on a damaged table:
-- The cell reads as the new value, and every other cell as it did. The dimensions and the defaults stay the same.
+- Every other row gives the very values that it did.
+- The cell reads as the new value, and the rest of its row as it did. The dimensions and the defaults stay the same.
 - It fails if the cell is outside the table or there are over 2^31 rows, and for no other reason. The position that it reports is the one that you gave.
 - If the change is refused, or the cell was already equal to the value, the arrays stay exactly as they were.
-- After any other change, rows with the same entries share their slots, and every slot that's used holds an entry. A cell that's changed to its row's default takes none. There are at most `rows * columns` slots, and the last is in use.
+- Other rows that shared their slots still do.
+- If rows with the same entries all shared their slots, and no slot held its row's default, that's still so. `pack_compact` gives such a table, so this lasts while you keep to its test.
+- After a change that does alter the arrays, if another row has equal values in slots for the same columns, the changed row shares with that row or one above it. A set is numbered by its topmost row, and every slot that's used belongs to a cell of that row. A cell that's changed to its row's default takes none. There are at most `rows * columns` slots, and the last is in use.
 
 Lookups and saving, for both kinds of table:
 - `get` returns none for a cell outside the table, and for no other, even on damaged arrays that were loaded.
@@ -247,11 +255,12 @@ Lookups and saving, for both kinds of table:
 **Only tested:**
 - A lookup takes constant time. `get` has no loop, and a test of millions of lookups would time out if it searched. The compiler checks that it doesn't allocate, though not in your own build or in JavaScript.
 - A compact table is tightly packed, both after packing and after a change. The proofs would allow any number of unused slots, up to the size of the table. That each set is as far left as it fits is compared with a slow, plain packer.
-- The same packer checks that the fullest rows go first and how ties are settled, for both ways. For a compact table, it also checks that the topmost row supplies a set's values, and that an unused slot holds the blank.
+- The same packer checks that the fullest rows go first and how ties are settled, for both ways. For a compact table, it also checks that in packing the topmost row supplies a set's values, that a change makes no two other rows share, and that an unused slot holds the blank.
 - Which of a cell's equal values is used, and which of several faults is reported.
 - Loading refuses a file that's cut short, arrays whose sizes don't match, a column count or an offset that's out of range, and a table of the other kind.
 - The Python above reads every cell of a saved table of either kind, and of a changed one. It answers as `get` does inside the table and outside it, even on damaged arrays. The examples above print what their comments say.
 - A table of either kind that's saved as in the first example has its values upgraded, and only once. Its JSON is the table's own.
 - A parser's table packs compactly in a few seconds at most, and a change is as quick.
+- A change's memory is in proportion to the arrays, and its time to placing their slots, in tables of 100,000 rows with from 1 to 100,000 sets.
 - A small table can be packed in a `const`.
 - A program that says `must not panic` is released, if it packs, saves, loads, changes and reads tables.

@@ -38,7 +38,7 @@ I found no bug. I read the spec, the tickets, the code and the claims, and calle
 - **Builds:** the tests as JavaScript and as Wasm, a change in a `const`, and importers' releases under `must not panic`.
 
 ### For the owner to decide
-README.md already named all but the second.
+README.md already named all but the second. The first three have since been fixed.
 
 | Case | What I saw | What could be done |
 |-|-|-|
@@ -58,7 +58,7 @@ I found no bug. I looked where the last review didn't, and called the package fr
 - **Bad tests:** 100,000 random tests, mostly not reflexive, symmetric or transitive, crashed neither packing nor a change.
 
 ### For the owner to decide
-README.md warns of the cause of all but the last.
+README.md warns of the cause of all but the last. Since then, a change to a trie is quick, a change leaves the other rows alone, and README.md shows how to save a type that has versions. Packing a trie compactly is still slow.
 
 | Case | What I saw | What could be done |
 |-|-|-|

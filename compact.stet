@@ -2,6 +2,7 @@
 
 import bytes { Bytes }
 import json { Json }
+import ./input { Entry, has_column }
 import ./packed { Offset }
 
 // A table whose slots belong to sets of entries, each of which any number of rows may use. A set's
@@ -40,4 +41,30 @@ pub fn CompactTable.get(self, row: Int, column: Int) -> read T? {
   slot = @offsets[row] + column
   is_entry = 0 <= slot < @slot_sets.size and @slot_sets[slot] == @row_sets[row]
   if is_entry { @values[slot] } else { @defaults[row] }
+}
+
+// Whether a lookup of this cell finds a slot, and not the row's default.
+pub spec fn has_slot<T: Owned>(packed: CompactTable<T>, row: Int, column: Int) -> Bool {
+  0 <= row < packed.rows()
+    and 0 <= column < packed.columns
+    and 0 <= packed.offsets[row] + column < packed.slot_sets.size
+    and packed.slot_sets[packed.offsets[row] + column] == packed.row_sets[row]
+}
+
+pub spec fn share_slots<T: Owned>(packed: CompactTable<T>, a: Int, b: Int) -> Bool {
+  0 <= a < packed.rows()
+    and 0 <= b < packed.rows()
+    and packed.row_sets[a] == packed.row_sets[b]
+    and packed.offsets[a] == packed.offsets[b]
+}
+
+// Whether a row's slots hold exactly these entries.
+pub spec fn has_entries<T: Owned>(packed: CompactTable<T>, row: Int, entries: [Entry<T>]) -> Bool {
+  (every entry in entries {
+    has_slot(packed, row, entry.column)
+      and identical(packed.values[packed.offsets[row] + entry.column], entry.value)
+  })
+    and every column in 0..packed.columns {
+      not has_slot(packed, row, column) or has_column(entries, column)
+    }
 }

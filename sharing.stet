@@ -2,13 +2,13 @@
 
 part proofs/sharing
 
-import ./compact { CompactTable }
+import ./compact { CompactTable, has_entries, has_slot, share_slots }
 import ./defaults { Row }
 import ./input { Entry, has_column, is_equivalence, is_ordered }
 import ./packed { max_rows, no_owner }
 import ./placement
 
-// Places each set of entries once, as its topmost row, and points the other rows at it.
+// Gives the rows that are alike one set of slots, which has the values of the topmost.
 internal fn lay_out_shared<T: Owned + Copy>(
   take rows: List<Row<T>>,
   columns: Size,
@@ -80,6 +80,105 @@ internal fn lay_out_shared<T: Owned + Copy>(
       }
     }
   }
+
+  lay_out_sets(rows, tops, columns, blank)
+}
+
+// Has a row that's in a set by itself join the topmost other row that has equal entries, if there
+// is one. That row supplies the values, wherever it is, so that no other row's cells change.
+internal fn join_alike<T: Owned + Copy>(
+  edit rows: List<Row<T>>,
+  edit tops: List<Size>,
+  row: Size,
+  equal: pure fn(T, T) -> Bool,
+) {
+  require tops.size == rows.size, row < rows.size
+  proved require are_tops(tops), every at, top in tops { (top == row) == (at == row) }
+  spec own = (old rows)[row].entries
+
+  claim never panics
+  claim rows.size == old rows.size and tops.size == old tops.size and are_tops(tops)
+  claim every at, was in old rows {
+    identical(rows[at].default, was.default)
+      and any source in old rows { identical(rows[at].entries, source.entries) }
+  }
+
+  // The other rows keep their very entries, and share as they did.
+  claim every at, was in old tops {
+    at == row or identical(rows[tops[at]].entries, (old rows)[was].entries)
+  }
+
+  claim every a in 0..tops.size {
+    every b in 0..tops.size {
+      if (old tops)[a] == (old tops)[b] { tops[a] == tops[b] }
+    }
+  }
+
+  claim identical(own, rows[tops[row]].entries)
+    or have_equal_entries(own, rows[tops[row]].entries, equal)
+  claim every at, was in old tops {
+    if at != row and have_equal_entries(own, (old rows)[was].entries, equal) {
+      any other in 0..=at { other != row and tops[other] == tops[row] }
+    }
+  }
+
+  for other in 0..rows.size {
+    invariant identical(rows, old rows) and tops == old tops
+    invariant every done in 0..other {
+      done == row or tops[done] != done or not have_equal_entries(own, rows[done].entries, equal)
+    }
+
+    if other == row or tops[other] != other { continue }
+    if are_alike(rows[row].entries, rows[other].entries, equal) {
+      rows[row].entries = rows[other].entries
+      tops = tops.map(top => if top == row or top == other { min(row, other) } else { top })
+      return
+    }
+  }
+}
+
+fn are_alike<T: Owned>(a: [Entry<T>], b: [Entry<T>], equal: pure fn(T, T) -> Bool) -> Bool {
+  claim never panics
+  claim result == have_equal_entries(a, b, equal)
+
+  if a.size != b.size { return false }
+  for at, entry in a {
+    if entry.column != b[at].column or not equal(entry.value, b[at].value) { return false }
+  }
+
+  true
+}
+
+// Places the entries of each row that's its own top, and has the other rows use their top's slots.
+internal fn lay_out_sets<T: Owned + Copy>(
+  take rows: List<Row<T>>,
+  tops: [Size],
+  columns: Size,
+  blank: T,
+) -> CompactTable<T> {
+  require rows.size <= max_rows, tops.size == rows.size
+  proved require every row in rows { row.is_valid(columns) }
+  proved require every row, top in tops { top <= row }
+  claim never panics
+  claim result.rows() == old rows.size and result.columns == columns
+  claim every at, row in old rows { identical(result.defaults[at], row.default) }
+  claim every row, top in tops { result.row_sets[row] == top }
+  claim every row, top in tops {
+    if tops[top] == top {
+      share_slots(result, row, top) and has_entries(result, row, (old rows)[top].entries)
+    }
+  }
+
+  claim every slot, set in result.slot_sets {
+    set == no_owner
+      or (0 <= set < old rows.size
+        and result.row_sets[set] == set
+        and any entry in (old rows)[set].entries {
+          entry.column == slot - result.offsets[set] and identical(entry.value, result.values[slot])
+        })
+  }
+
+  claim result.values.size <= old rows.size * columns and result.slot_sets.last() != no_owner
 
   // A row that shares another's slots is placed as an empty one, and then takes that one's offset.
   for row, top in tops {
@@ -217,5 +316,65 @@ pub spec fn have_same_entries<T: Owned>(
       } else {
         not equal(y, packed.defaults[b]) and equal(x, y)
       }
+  }
+}
+
+// Whether each row's top is the topmost row that has that top.
+pub spec fn are_tops(tops: [Size]) -> Bool {
+  every row, top in tops { top <= row and tops[top] == top }
+}
+
+pub spec fn have_equal_entries<T: Owned>(
+  a: [Entry<T>],
+  b: [Entry<T>],
+  equal: pure fn(T, T) -> Bool,
+) -> Bool {
+  a.size == b.size and every at in 0..a.size {
+    a[at].column == b[at].column and equal(a[at].value, b[at].value)
+  }
+}
+
+// Whether two rows have slots for the same columns, with equal values in them.
+pub spec fn have_equal_slots<T: Owned>(
+  packed: CompactTable<T>,
+  a: Int,
+  b: Int,
+  equal: pure fn(T, T) -> Bool,
+) -> Bool {
+  every column in 0..packed.columns {
+    if has_slot(packed, a, column) {
+      has_slot(packed, b, column)
+        and equal(
+          packed.values[packed.offsets[a] + column],
+          packed.values[packed.offsets[b] + column],
+        )
+    } else {
+      not has_slot(packed, b, column)
+    }
+  }
+}
+
+pub spec fn has_no_slot_for_default<T: Owned>(
+  packed: CompactTable<T>,
+  equal: pure fn(T, T) -> Bool,
+) -> Bool {
+  every row in 0..packed.rows() {
+    every column in 0..packed.columns {
+      if has_slot(packed, row, column) {
+        not equal(packed.values[packed.offsets[row] + column], packed.defaults[row])
+      }
+    }
+  }
+}
+
+// Whether slots are only spent on entries, and rows with the same entries share theirs.
+pub spec fn is_fully_shared<T: Owned>(
+  packed: CompactTable<T>,
+  equal: pure fn(T, T) -> Bool,
+) -> Bool {
+  has_no_slot_for_default(packed, equal) and every a in 0..packed.rows() {
+    every b in 0..packed.rows() {
+      if have_same_entries(packed, a, b, equal) { share_slots(packed, a, b) }
+    }
   }
 }

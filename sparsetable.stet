@@ -8,14 +8,14 @@
 
 pub module
 
-import ./compact
+import ./compact { has_slot, share_slots }
 import ./defaults { is_commonest }
 import ./input {
   are_dimensions, has_conflict, has_stray, is_consistent, is_equivalence, is_filled, stands_for,
 }
 import ./packed
 import ./placement { can_move_left, cells_of }
-import ./sharing { have_same_entries }
+import ./sharing { have_equal_slots, have_same_entries, is_fully_shared }
 import ./unpacking
 
 pub type Cell<T: Owned> = input.Cell<T>
@@ -181,16 +181,7 @@ pub fn pack_compact<T: Owned + Copy>(
   }
 
   // Rows with the same entries have one set, and a slot is only spent on an entry of a set.
-  claim if succeeds and is_equivalence(equal) {
-    every a in 0..rows {
-      every b in 0..rows {
-        if have_same_entries(result, a, b, equal) {
-          result.row_sets[a] == result.row_sets[b] and result.offsets[a] == result.offsets[b]
-        }
-      }
-    }
-  }
-
+  claim if succeeds and is_equivalence(equal) { is_fully_shared(result, equal) }
   claim if succeeds and is_equivalence(equal) {
     every slot, set in result.slot_sets {
       set == no_owner
@@ -241,6 +232,14 @@ pub fn pack_compact<T: Owned + Copy>(
 
   spec unshared = reduced
   laid_out = sharing.lay_out_shared(reduced, columns, blank, equal)
+  prove if is_equivalence(equal) { sharing.has_no_slot_for_default(laid_out, equal) } by {
+    prove every row in 0..rows {
+      every column in 0..columns {
+        if has_slot(laid_out, row, column) { input.has_column(unshared[row].entries, column) }
+      }
+    }
+  }
+
   prove every a in 0..rows {
     every b in 0..rows {
       if is_equivalence(equal) and have_same_entries(laid_out, a, b, equal) {
@@ -257,8 +256,11 @@ pub fn pack_compact<T: Owned + Copy>(
 // Gives one cell of a compact table a new value, which doesn't spread. Every row keeps its default.
 // Pass the `blank` and `equal` that the table was packed with.
 //
-// If the cell is already equal to the value, nothing changes. Otherwise all the rows are shared and
-// placed again, which takes about as long as packing did.
+// Whatever the test, every other row reads as the very values that it did. If the row comes to have
+// the same entries as another, it shares that one's slots, and takes its values.
+//
+// If the cell is already equal to the value, nothing changes. Otherwise all the slots are placed
+// again.
 pub fn change_cell<T: Owned + Copy>(
   edit compact_table: CompactTable<T>,
   row: Int,
@@ -287,52 +289,61 @@ pub fn change_cell<T: Owned + Copy>(
     }
   }
 
-  // The cell reads as the new value, and every other reads as it did.
-  claim if succeeds and is_equivalence(equal) {
-    compact_table.get(row, column) is some(found) and equal(value, found)
+  // The cell reads as the new value, and the rest of its row as it did, or as equal values.
+  claim if succeeds {
+    compact_table.get(row, column) is some(found) and stands_for(found, value, equal)
   }
 
-  claim if is_equivalence(equal) {
-    every other_row in 0..before.rows() {
-      every other_column in 0..before.columns {
-        (other_row == row and other_column == column)
-          or (before.get(other_row, other_column) is some(was)
-            and compact_table.get(other_row, other_column) is some(found)
-            and equal(was, found))
-      }
+  claim if succeeds {
+    every other_column in 0..before.columns {
+      other_column == column
+        or (before.get(row, other_column) is some(was)
+          and compact_table.get(row, other_column) is some(found)
+          and stands_for(found, was, equal))
     }
   }
 
   // A change that's refused or isn't needed leaves the arrays alone.
   claim if fails or was_equal { identical(compact_table, before) }
 
-  // After any other, rows with the same entries have one set, as they do after packing. A slot is
-  // only spent on an entry, so a cell that's changed to its row's default has none.
+  // Other rows that shared still do. If any has the changed row's entries, that row shares with it,
+  // or with one above it.
+  claim every a in 0..before.rows() {
+    every b in 0..before.rows() {
+      if a != row and b != row and share_slots(before, a, b) { share_slots(compact_table, a, b) }
+    }
+  }
+
   claim if succeeds and not was_equal and is_equivalence(equal) {
-    every a in 0..before.rows() {
-      every b in 0..before.rows() {
-        if have_same_entries(compact_table, a, b, equal) {
-          compact_table.row_sets[a] == compact_table.row_sets[b]
-            and compact_table.offsets[a] == compact_table.offsets[b]
-        }
+    every alike in 0..before.rows() {
+      if alike != row and have_equal_slots(compact_table, row, alike, equal) {
+        any other in 0..=alike { other != row and share_slots(compact_table, row, other) }
       }
     }
   }
 
-  claim if succeeds and not was_equal and is_equivalence(equal) {
+  // What `pack_compact` claims of sharing stays true, as long as the test is the same.
+  claim if is_equivalence(equal) and is_fully_shared(before, equal) {
+    is_fully_shared(compact_table, equal)
+  }
+
+  // A set is numbered by its topmost row, and a slot is only spent on a cell of that row. A cell
+  // that's changed to its row's default has none.
+  claim if succeeds and not was_equal {
+    every at, set in compact_table.row_sets { set <= at and share_slots(compact_table, at, set) }
+  }
+
+  claim if succeeds and not was_equal {
     every slot, set in compact_table.slot_sets {
       set == no_owner
         or (0 <= set < before.rows()
           and compact_table.row_sets[set] == set
-          and 0 <= slot - compact_table.offsets[set] < before.columns
-          and not equal(compact_table.values[slot], before.defaults[set]))
+          and 0 <= slot - compact_table.offsets[set] < before.columns)
     }
   }
 
-  claim if succeeds and not was_equal and is_equivalence(equal) {
-    (compact_table.slot_sets.get(compact_table.offsets[row] + column)
-        == compact_table.row_sets[row])
-      == not equal(value, before.defaults[row])
+  claim if succeeds and not was_equal {
+    has_slot(compact_table, row, column) == not equal(value, before.defaults[row])
   }
 
   claim if succeeds and not was_equal {
@@ -352,18 +363,46 @@ pub fn change_cell<T: Owned + Copy>(
   if equal(value, current) { return }
 
   // The row may have to leave a set or join one, so its slots can't just be written over.
-  var rows = unpacking.rows_of(compact_table, equal)
+  var tops = unpacking.tops_of(compact_table, row)
+  var rows = unpacking.rows_of(compact_table, tops)
   rows[row].put(column, value, equal)
-  spec unshared = rows
-  compact_table = sharing.lay_out_shared(rows, compact_table.columns, blank, equal)
-  prove every a in 0..before.rows() {
-    every b in 0..before.rows() {
-      if is_equivalence(equal) and have_same_entries(compact_table, a, b, equal) {
-        compact_table.row_sets[a] == compact_table.row_sets[b]
-          and compact_table.offsets[a] == compact_table.offsets[b]
-      }
+  spec own = rows[row].entries
+  prove every at, top in tops {
+    at == row or compact.has_entries(before, at, rows[top].entries)
+  }
+
+  sharing.join_alike(edit rows, edit tops, row, equal)
+  spec sets = rows
+  prove every at, top in tops {
+    at == row or compact.has_entries(before, at, sets[top].entries)
+  }
+
+  compact_table = sharing.lay_out_sets(rows, tops, compact_table.columns, blank)
+  prove every at, top in tops { compact.has_entries(compact_table, at, sets[top].entries) }
+  prove every at in 0..before.rows() { at == row or sharing.keeps_slots(before, compact_table, at) }
+  prove every alike in 0..before.rows() {
+    if alike != row
+        and is_equivalence(equal)
+        and have_equal_slots(compact_table, row, alike, equal) {
+      any other in 0..=alike { other != row and share_slots(compact_table, row, other) }
     }
   } by {
-    sharing.same_entries_agree(compact_table, unshared, a, b, equal)
+    sharing.equal_slots_have_equal_entries(
+      compact_table,
+      row,
+      alike,
+      sets[tops[row]].entries,
+      sets[tops[alike]].entries,
+      equal,
+    )
+    prove sharing.have_equal_entries(own, sets[tops[alike]].entries, equal)
+  }
+
+  prove if is_equivalence(equal) and is_fully_shared(before, equal) {
+    is_fully_shared(compact_table, equal)
+  } by {
+    prove every entry in own { not equal(entry.value, before.defaults[row]) }
+    prove every entry in sets[tops[row]].entries { not equal(entry.value, before.defaults[row]) }
+    sharing.stays_fully_shared(before, compact_table, row, equal)
   }
 }

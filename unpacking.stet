@@ -1,24 +1,66 @@
-// Turns a compact table back into rows.
+// Turns a compact table back into rows. It finds just what lookups would, and trusts nothing else
+// about the arrays, which may be damaged or written by hand. It never compares values.
 
-import ./compact { CompactTable }
+import ./compact { CompactTable, has_entries, share_slots }
 import ./defaults { Row }
-import ./input { Entry, has_column, is_ordered, stands_for }
+import ./input { Entry }
+import ./packed { Offset, max_rows }
 
-// Returns each row's default, and its cells that aren't equal to that. It finds just what lookups
-// would, and trusts nothing else about the arrays, which may be damaged or written by hand.
-internal fn rows_of<T: Owned + Copy>(
-  packed: CompactTable<T>,
-  equal: pure fn(T, T) -> Bool,
-) -> List<Row<T>> {
+// Returns, for each row, the topmost one that uses the same slots. Row `apart` is left by itself.
+internal fn tops_of<T: Owned>(packed: CompactTable<T>, apart: Size) -> List<Size> {
+  require packed.rows() <= max_rows
   claim never panics
   claim result.size == packed.rows()
-  claim every at, row in result { is_row_of(packed, at, row, equal) }
+  claim every row, top in result {
+    top <= row and (top == apart) == (row == apart) and share_slots(packed, top, row)
+  }
+
+  claim every a in 0..result.size {
+    every b in 0..result.size {
+      if a != apart and b != apart and share_slots(packed, a, b) { result[a] == result[b] }
+    }
+  }
+
+  var firsts = Map<(i32, Offset), Size>(), tops = List<Size>()
+  for row in 0..packed.rows() {
+    invariant tops.size == row and firsts.size <= row
+    invariant every key, first in firsts {
+      first < row and first != apart and key == (packed.row_sets[first], packed.offsets[first])
+    }
+
+    invariant every done, top in tops {
+      top <= done
+        and if done == apart {
+          top == done
+        } else {
+          firsts.get((packed.row_sets[done], packed.offsets[done])) == top
+        }
+    }
+
+    key = (packed.row_sets[row], packed.offsets[row])
+    tops.push(if row == apart { row } else { firsts.get_or_insert(key, row) })
+  }
+
+  tops
+}
+
+// Returns each row's default. Only a row that's its own top is given its entries, so those that
+// many rows share are copied once.
+internal fn rows_of<T: Owned + Copy>(packed: CompactTable<T>, tops: [Size]) -> List<Row<T>> {
+  require tops.size == packed.rows()
+  claim never panics
+  claim result.size == packed.rows()
+  claim every at, row in result {
+    row.is_valid(packed.columns)
+      and identical(row.default, packed.defaults[at])
+      and (tops[at] != at or has_entries(packed, at, row.entries))
+  }
 
   // A table may have 2^56 columns, so this goes by the slots, and doesn't look each cell up.
   slots = slots_by_set(packed.slot_sets)
   List.filled_by(packed.rows(), row => {
-    if slots.get(packed.row_sets[row]) is some(own) {
-      row_of(packed, row, own, equal)
+    if tops[row] == row and slots.get(packed.row_sets[row]) is some(own) {
+      row_of(packed, row, own)
     } else {
       Row { default: packed.defaults[row], entries: [] }
     }
@@ -44,40 +86,20 @@ fn slots_by_set(slot_sets: [i32]) -> Map<i32, List<Size>> {
 
 // Takes the slots of the row's set. Packing puts them all within the row's columns, but a table
 // that's written by hand may have one set for many rows, each at its own offset.
-fn row_of<T: Owned + Copy>(
-  packed: CompactTable<T>,
-  row: Size,
-  slots: [Size],
-  equal: pure fn(T, T) -> Bool,
-) -> Row<T> {
+fn row_of<T: Owned + Copy>(packed: CompactTable<T>, row: Size, slots: [Size]) -> Row<T> {
   // If this were a `proved require`, an importer's `must not panic` couldn't clear the index below.
   require row < packed.rows()
   proved require are_slots_of(packed.slot_sets, packed.row_sets[row], slots)
   claim never panics
-  claim is_row_of(packed, row, result, equal)
+  claim result.is_valid(packed.columns) and identical(result.default, packed.defaults[row])
+  claim has_entries(packed, row, result.entries)
 
   offset = packed.offsets[row]
-  default = packed.defaults[row]
   first = slots.partition_point(slot => slot < offset)
   end = slots.partition_point(slot => slot < offset + packed.columns)
-
-  var entries = List<Entry<T>>()
-  for at in first..end {
-    invariant every entry in entries {
-      not equal(entry.value, default) and any done in first..at {
-        entry.column == slots[done] - offset and identical(entry.value, packed.values[slots[done]])
-      }
-    }
-
-    invariant every done in first..at {
-      equal(packed.values[slots[done]], default) or has_column(entries, slots[done] - offset)
-    }
-
-    value = packed.values[slots[at]]
-    if not equal(value, default) { entries.push(Entry { column: slots[at] - offset, value }) }
-  }
-
-  Row { default, entries }
+  entries =
+    slots[first..end].map(slot => Entry { column: slot - offset, value: packed.values[slot] })
+  Row { default: packed.defaults[row], entries }
 }
 
 // Whether these are all of a set's slots, from left to right.
@@ -86,25 +108,5 @@ spec fn are_slots_of(slot_sets: [i32], set: i32, slots: [Size]) -> Bool {
     and (every slot in 0..slot_sets.size { slot_sets[slot] != set or slots.has(slot) })
     and every j in 0..slots.size {
       every i in 0..j { slots[i] < slots[j] }
-    }
-}
-
-// Whether a row has what lookups find in the table, and no entry that's equal to its default.
-pub spec fn is_row_of<T: Owned>(
-  packed: CompactTable<T>,
-  at: Int,
-  row: Row<T>,
-  equal: pure fn(T, T) -> Bool,
-) -> Bool {
-  0 <= at < packed.rows()
-    and row.is_valid(packed.columns)
-    and identical(row.default, packed.defaults[at])
-    and (every entry in row.entries {
-      not equal(entry.value, row.default)
-        and identical(packed.get(at, entry.column), some(entry.value))
-    })
-    and every column in 0..packed.columns {
-      has_column(row.entries, column)
-        or (packed.get(at, column) is some(found) and stands_for(row.default, found, equal))
     }
 }

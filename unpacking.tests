@@ -1,13 +1,13 @@
-import ./packed { Offset, no_owner }
+import ./packed { no_owner }
 
 // Writes each row as its default, and then the column and value of each entry.
-fn unpacked(packed: CompactTable<Text>) -> List<Text> {
-  rows_of(packed, (a, b) => a == b).map(row => {
+fn unpacked(packed: CompactTable<Text>, apart: Size = 0) -> List<Text> {
+  rows_of(packed, tops_of(packed, apart)).map(row => {
     "{row.default}:" + row.entries.map(entry => " {entry.column}{entry.value}").join("")
   })
 }
 
-test "rows that share a set each get its entries" {
+test "of the rows that share a set, the topmost gets its entries, and so does one that's set apart" {
   packed = CompactTable<Text> {
     columns: 4,
     defaults: [".", "x", "y", "."],
@@ -17,7 +17,12 @@ test "rows that share a set each get its entries" {
     values: ["a", "c", "b", "unused"],
   }
 
-  expect unpacked(packed) == [".: 1a 3b", "x: 0c", "y: 1a 3b", ".:"]
+  expect tops_of(packed, 1) == [0, 1, 0, 3]
+  expect unpacked(packed, 1) == [".: 1a 3b", "x: 0c", "y:", ".:"]
+
+  apart = each(0, 2)
+  expect tops_of(packed, apart) == [0, 1, 2, 3]
+  expect unpacked(packed, apart) == [".: 1a 3b", "x: 0c", "y: 1a 3b", ".:"]
 }
 
 test "a row only gets the slots that its columns reach, whatever its set is called" {
@@ -34,7 +39,7 @@ test "a row only gets the slots that its columns reach, whatever its set is call
   expect unpacked(packed) == [".: 1a", ".: 0b 1c", ".: 0d", ".:", ".:"]
 }
 
-test "a slot that holds a row's default isn't one of its entries" {
+test "a slot that holds a row's default is kept" {
   packed = CompactTable<Text> {
     columns: 2,
     defaults: ["a", "b"],
@@ -44,7 +49,7 @@ test "a slot that holds a row's default isn't one of its entries" {
     values: ["a", "b"],
   }
 
-  expect unpacked(packed) == ["a: 1b", "b: 0a"]
+  expect unpacked(packed) == ["a: 0a 1b", "b: 0a 1b"]
 }
 
 test "unpacking doesn't search the columns or the slots for each row" {
@@ -61,7 +66,7 @@ test "unpacking doesn't search the columns or the slots for each row" {
     values: List.filled_by(size, row => row),
   }
 
-  for at, row in rows_of(packed, (a, b) => a == b) {
+  for at, row in rows_of(packed, tops_of(packed, 0)) {
     expect row.entries == [Entry { column: if has_one_set { 0 } else { at }, value: at }]
   }
 }

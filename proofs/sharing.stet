@@ -178,3 +178,113 @@ proof fn same_columns_line_up<T: Owned>(a: [Entry<T>], b: [Entry<T>]) {
 
   same_members_sorted(a.map(entry => entry.column), b.map(entry => entry.column), (x, y) => x < y)
 }
+
+// Rows that can be seen in the table to have equal slots were given equal entries.
+pub proof fn equal_slots_have_equal_entries<T: Owned>(
+  packed: CompactTable<T>,
+  a: Int,
+  b: Int,
+  a_entries: [Entry<T>],
+  b_entries: [Entry<T>],
+  equal: pure fn(T, T) -> Bool,
+) {
+  require is_ordered(a_entries), has_entries(packed, a, a_entries)
+  require is_ordered(b_entries), has_entries(packed, b, b_entries)
+  require have_equal_slots(packed, a, b, equal)
+  claim have_equal_entries(a_entries, b_entries, equal)
+
+  same_columns_line_up(a_entries, b_entries)
+}
+
+// Whether a row has slots for the same columns in both tables, with the very same values.
+pub spec fn keeps_slots<T: Owned>(
+  before: CompactTable<T>,
+  after: CompactTable<T>,
+  row: Int,
+) -> Bool {
+  every column in 0..before.columns {
+    if has_slot(before, row, column) {
+      has_slot(after, row, column)
+        and identical(
+          before.values[before.offsets[row] + column],
+          after.values[after.offsets[row] + column],
+        )
+    } else {
+      not has_slot(after, row, column)
+    }
+  }
+}
+
+// If only one row changes, and it joins any row that's like it, no two rows are left to share.
+pub proof fn stays_fully_shared<T: Owned>(
+  before: CompactTable<T>,
+  after: CompactTable<T>,
+  row: Int,
+  equal: pure fn(T, T) -> Bool,
+) {
+  require is_equivalence(equal), is_fully_shared(before, equal), 0 <= row < before.rows()
+  require after.columns == before.columns, identical(after.defaults, before.defaults)
+  require every other in 0..before.rows() { other == row or keeps_slots(before, after, other) }
+  require every column in 0..after.columns {
+    if has_slot(after, row, column) {
+      not equal(after.values[after.offsets[row] + column], after.defaults[row])
+    }
+  }
+
+  require every a in 0..before.rows() {
+    every b in 0..before.rows() {
+      if a != row and b != row and share_slots(before, a, b) { share_slots(after, a, b) }
+    }
+  }
+
+  require every alike in 0..before.rows() {
+    if alike != row and have_equal_slots(after, row, alike, equal) {
+      any other in 0..=alike { other != row and share_slots(after, row, other) }
+    }
+  }
+
+  claim is_fully_shared(after, equal)
+
+  prove has_no_slot_for_default(after, equal)
+  prove every a in 0..after.rows() {
+    every b in 0..after.rows() {
+      have_same_entries(after, a, b, equal) == have_equal_slots(after, a, b, equal)
+    }
+  } by {
+    entries_are_slots(after, a, b, equal)
+  }
+
+  prove every a in 0..after.rows() {
+    every b in 0..after.rows() {
+      if a != row and b != row and have_equal_slots(after, a, b, equal) { share_slots(after, a, b) }
+    }
+  } by {
+    prove keeps_slots(before, after, a) and keeps_slots(before, after, b)
+    prove have_equal_slots(before, a, b, equal)
+    entries_are_slots(before, a, b, equal)
+  }
+
+  prove every b in 0..after.rows() {
+    if b != row and have_equal_slots(after, row, b, equal) { share_slots(after, row, b) }
+  } by {
+    prove every other in 0..after.rows() {
+      if share_slots(after, row, other) { have_equal_slots(after, other, b, equal) }
+    }
+  }
+
+  prove every a in 0..after.rows() {
+    if have_equal_slots(after, a, row, equal) { have_equal_slots(after, row, a, equal) }
+  }
+}
+
+// If no slot holds its row's default, a row's entries are just the cells that have slots.
+proof fn entries_are_slots<T: Owned>(
+  packed: CompactTable<T>,
+  a: Int,
+  b: Int,
+  equal: pure fn(T, T) -> Bool,
+) {
+  require is_equivalence(equal), has_no_slot_for_default(packed, equal)
+  require 0 <= a < packed.rows(), 0 <= b < packed.rows()
+  claim have_same_entries(packed, a, b, equal) == have_equal_slots(packed, a, b, equal)
+}

@@ -60,17 +60,24 @@ fn Grid.default(self, row: Int) -> Value {
 fn plain_pack(grid: Grid) -> CompactTable<Value> {
   defaults = List.filled_by(grid.rows.size, row => grid.default(row))
   stored = List.filled_by(grid.rows.size, row => grid.entries(row, defaults[row]))
-  plain_lay_out(grid.columns, defaults, stored)
+  plain_lay_out(grid.columns, defaults, stored, sets_by(stored.map(keys_of)))
+}
+
+fn keys_of(entries: List<(Int, Value)>) -> List<(Int, Int)> {
+  entries.map(((column, value)) => (column, value.key))
+}
+
+// Gives each row the number of the topmost that has its label.
+fn sets_by<Label: Equal>(labels: [Label]) -> List<i32> {
+  labels.map(mine => i32(labels.find(mine) else panic("a row is like itself")))
 }
 
 fn plain_lay_out(
   columns: Size,
   take defaults: List<Value>,
   stored: [List<(Int, Value)>],
+  take row_sets: List<i32>,
 ) -> CompactTable<Value> {
-  keys = stored.map(entries => entries.map(((column, value)) => (column, value.key)))
-  row_sets = keys.map(mine => i32(keys.find(mine) else panic("a row is like itself")))
-
   var offsets = List<Offset>.filled(stored.size, 0)
   var slot_sets = List<i32>(), values = List<Value>()
   for fullness in reverse 1..=columns {
@@ -187,21 +194,50 @@ test "of a cell's equal values, a compact table uses the first that's listed" (s
   expect grid.packed(firsts + repeats) == plain_pack(grid)
 }
 
-// Looks up every cell, writes the new value over one, and lays them all out under the same
-// defaults.
+// Looks for each cell's slot, and writes the new value over one. The other rows share as they did,
+// and the changed one joins the topmost that has the same entries.
 fn plain_change(packed: CompactTable<Value>, cell: Cell<Value>) -> CompactTable<Value> {
   if packed.get(cell.row, cell.column)?.key == cell.value.key { return packed }
 
   var stored = List.filled(packed.rows(), List<(Int, Value)>())
   for row, default in packed.defaults {
     for column in 0..packed.columns {
-      found = packed.get(row, column) else panic("the cell is in the table")
-      value = if row == cell.row and column == cell.column { cell.value } else { found }
+      slot = packed.offsets[row] + column
+      if row == cell.row and column == cell.column {
+        if cell.value.key != default.key { stored[row].push((column, cell.value)) }
+      } else if packed.slot_sets.get(slot) == packed.row_sets[row] {
+        stored[row].push((column, packed.values[slot]))
+      }
+    }
+  }
+
+  var labels = List<(i32, Int)?>.filled_by(packed.rows(), row => {
+    (packed.row_sets[row], packed.offsets[row])
+  })
+
+  labels[cell.row] = none
+  for other in 0..packed.rows() {
+    if other != cell.row and keys_of(stored[other]) == keys_of(stored[cell.row]) {
+      labels[cell.row] = labels[other]
+      stored[cell.row] = stored[other]
+      break
+    }
+  }
+
+  plain_lay_out(packed.columns, packed.defaults, stored, sets_by(labels))
+}
+
+// Looks up every cell, and shares all the rows afresh, as packing would under the same defaults.
+fn shared_afresh(packed: CompactTable<Value>) -> CompactTable<Value> {
+  var stored = List.filled(packed.rows(), List<(Int, Value)>())
+  for row, default in packed.defaults {
+    for column in 0..packed.columns {
+      value = packed.get(row, column) else panic("the cell is in the table")
       if value.key != default.key { stored[row].push((column, value)) }
     }
   }
 
-  plain_lay_out(packed.columns, packed.defaults, stored)
+  plain_lay_out(packed.columns, packed.defaults, stored, sets_by(stored.map(keys_of)))
 }
 
 fn keys_in(packed: CompactTable<Value>) -> List<List<Int?>> {
@@ -215,7 +251,7 @@ fn change(edit packed: CompactTable<Value>, cell: Cell<Value>) {
 }
 
 // Makes a run of random changes, some of them just outside the table.
-fn check_changes(take packed: CompactTable<Value>, edit rng: random.Rng) {
+fn check_changes(take packed: CompactTable<Value>, edit rng: random.Rng, is_damaged: Bool = false) {
   var keys = keys_in(packed)
   for step in 0..30 {
     row = rng.below(packed.rows() + 2) - 1
@@ -226,6 +262,7 @@ fn check_changes(take packed: CompactTable<Value>, edit rng: random.Rng) {
       change(edit packed, cell)
       keys[row][column] = cell.value.key
       expect packed == plain_change(before, cell)
+      expect is_damaged or packed == shared_afresh(packed)
     } else {
       expect change(edit packed, cell) fails :outside(Position { row, column })
       expect packed == before
@@ -276,7 +313,7 @@ fn damaged_table(rows: Size, columns: Size, edit rng: random.Rng) -> CompactTabl
 
 test "random changes to a damaged table" (rows: RowCount, columns: FewColumns, seed: u32) {
   var rng = random.new(seed)
-  check_changes(damaged_table(rows, columns, edit rng), edit rng)
+  check_changes(damaged_table(rows, columns, edit rng), edit rng, is_damaged: true)
 }
 
 fn values_in(packed: CompactTable<Value>) -> List<List<Value?>> {
