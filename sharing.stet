@@ -123,11 +123,6 @@ internal fn join_alike<T: Owned + Copy>(
   }
 
   for other in 0..rows.size {
-    invariant identical(rows, old rows) and tops == old tops
-    invariant every done in 0..other {
-      done == row or tops[done] != done or not have_equal_entries(own, rows[done].entries, equal)
-    }
-
     if other == row or tops[other] != other { continue }
     if are_alike(rows[row].entries, rows[other].entries, equal) {
       rows[row].entries = rows[other].entries

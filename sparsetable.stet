@@ -373,9 +373,6 @@ pub fn change_cell<T: Owned + Copy>(
 
   sharing.join_alike(edit rows, edit tops, row, equal)
   spec sets = rows
-  prove every at, top in tops {
-    at == row or compact.has_entries(before, at, sets[top].entries)
-  }
 
   compact_table = sharing.lay_out_sets(rows, tops, compact_table.columns, blank)
   prove every at, top in tops { compact.has_entries(compact_table, at, sets[top].entries) }
@@ -401,8 +398,6 @@ pub fn change_cell<T: Owned + Copy>(
   prove if is_equivalence(equal) and is_fully_shared(before, equal) {
     is_fully_shared(compact_table, equal)
   } by {
-    prove every entry in own { not equal(entry.value, before.defaults[row]) }
-    prove every entry in sets[tops[row]].entries { not equal(entry.value, before.defaults[row]) }
     sharing.stays_fully_shared(before, compact_table, row, equal)
   }
 }

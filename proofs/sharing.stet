@@ -259,21 +259,11 @@ pub proof fn stays_fully_shared<T: Owned>(
       if a != row and b != row and have_equal_slots(after, a, b, equal) { share_slots(after, a, b) }
     }
   } by {
-    prove keeps_slots(before, after, a) and keeps_slots(before, after, b)
     prove have_equal_slots(before, a, b, equal)
-    entries_are_slots(before, a, b, equal)
   }
 
   prove every b in 0..after.rows() {
     if b != row and have_equal_slots(after, row, b, equal) { share_slots(after, row, b) }
-  } by {
-    prove every other in 0..after.rows() {
-      if share_slots(after, row, other) { have_equal_slots(after, other, b, equal) }
-    }
-  }
-
-  prove every a in 0..after.rows() {
-    if have_equal_slots(after, a, row, equal) { have_equal_slots(after, row, a, equal) }
   }
 }
 
