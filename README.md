@@ -263,4 +263,4 @@ Lookups and saving, for both kinds of table:
 - A parser's table packs compactly in a few seconds at most, and a change is as quick.
 - A change's memory is in proportion to the arrays, and its time to placing their slots, in tables of 100,000 rows with from 1 to 100,000 sets.
 - A small table can be packed in a `const`.
-- A program that says `must not panic` is released, if it packs, saves, loads, changes and reads tables.
+- A program that says `must not panic` is released, if it packs, saves, loads, changes and reads tables. Its release repeats our proofs for your types and tests, and that can fail for `pack_compact` under a tolerance on integers. Use `must only panic explicitly` there.

@@ -38,15 +38,11 @@ internal fn lay_out_shared<T: Owned + Copy>(
     }
   }
 
-  claim if is_equivalence(equal) {
-    every a in 0..old rows.size {
-      every b in 0..old rows.size {
-        if agree(old rows, a, b, (old rows)[a].entries.size, equal) {
-          result.row_sets[a] == result.row_sets[b] and result.offsets[a] == result.offsets[b]
-        }
-      }
-    }
+  spec has_only_entries = every row in old rows {
+    every entry in row.entries { not equal(entry.value, row.default) }
   }
+
+  claim if is_equivalence(equal) and has_only_entries { is_fully_shared(result, equal) }
 
   claim every slot, set in result.slot_sets {
     set == no_owner
@@ -55,15 +51,6 @@ internal fn lay_out_shared<T: Owned + Copy>(
         and any entry in (old rows)[set].entries {
           entry.column == slot - result.offsets[set] and identical(entry.value, result.values[slot])
         })
-  }
-
-  // A row's set has no slot for a cell that isn't one of the row's entries.
-  claim if is_equivalence(equal) {
-    every at, row in old rows {
-      every slot, set in result.slot_sets {
-        if set == result.row_sets[at] { has_column(row.entries, slot - result.offsets[at]) }
-      }
-    }
   }
 
   claim result.values.size <= old rows.size * columns and result.slot_sets.last() != no_owner
@@ -81,7 +68,12 @@ internal fn lay_out_shared<T: Owned + Copy>(
     }
   }
 
-  lay_out_sets(rows, tops, columns, blank)
+  laid_out = lay_out_sets(rows, tops, columns, blank)
+  prove if is_equivalence(equal) and has_only_entries { is_fully_shared(laid_out, equal) } by {
+    alike_rows_are_fully_shared(laid_out, old rows, tops, equal)
+  }
+
+  laid_out
 }
 
 // Has a row that's in a set by itself join the topmost other row that has equal entries, if there

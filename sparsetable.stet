@@ -15,7 +15,7 @@ import ./input {
 }
 import ./packed
 import ./placement { can_move_left, cells_of }
-import ./sharing { have_equal_slots, have_same_entries, is_fully_shared }
+import ./sharing { have_equal_slots, is_fully_shared }
 import ./unpacking
 
 pub type Cell<T: Owned> = input.Cell<T>
@@ -230,27 +230,7 @@ pub fn pack_compact<T: Owned + Copy>(
     }
   }
 
-  spec unshared = reduced
-  laid_out = sharing.lay_out_shared(reduced, columns, blank, equal)
-  prove if is_equivalence(equal) { sharing.has_no_slot_for_default(laid_out, equal) } by {
-    prove every row in 0..rows {
-      every column in 0..columns {
-        if has_slot(laid_out, row, column) { input.has_column(unshared[row].entries, column) }
-      }
-    }
-  }
-
-  prove every a in 0..rows {
-    every b in 0..rows {
-      if is_equivalence(equal) and have_same_entries(laid_out, a, b, equal) {
-        laid_out.row_sets[a] == laid_out.row_sets[b] and laid_out.offsets[a] == laid_out.offsets[b]
-      }
-    }
-  } by {
-    sharing.same_entries_agree(laid_out, unshared, a, b, equal)
-  }
-
-  laid_out
+  sharing.lay_out_shared(reduced, columns, blank, equal)
 }
 
 // Gives one cell of a compact table a new value, which doesn't spread. Every row keeps its default.

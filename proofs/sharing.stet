@@ -154,8 +154,47 @@ spec fn reads_as<T: Owned>(
     }
 }
 
+// If the rows that are alike have one top, and each has its top's entries, no more can share.
+proof fn alike_rows_are_fully_shared<T: Owned>(
+  packed: CompactTable<T>,
+  rows: [Row<T>],
+  tops: [Size],
+  equal: pure fn(T, T) -> Bool,
+) {
+  require is_equivalence(equal), rows.size == packed.rows(), tops.size == rows.size
+  require every at, row in rows {
+    row.is_valid(packed.columns)
+      and identical(packed.defaults[at], row.default)
+      and every entry in row.entries { not equal(entry.value, row.default) }
+  }
+
+  require every at, top in tops {
+    agree(rows, top, at, rows[at].entries.size, equal)
+      and share_slots(packed, at, top)
+      and has_entries(packed, at, rows[top].entries)
+  }
+
+  require every a in 0..rows.size {
+    every b in 0..rows.size {
+      if agree(rows, a, b, rows[a].entries.size, equal) { tops[a] == tops[b] }
+    }
+  }
+
+  claim is_fully_shared(packed, equal)
+
+  prove has_no_slot_for_default(packed, equal)
+  prove every at, row in rows { reads_as(packed, at, row, equal) }
+  prove every a in 0..rows.size {
+    every b in 0..rows.size {
+      if have_same_entries(packed, a, b, equal) { share_slots(packed, a, b) }
+    }
+  } by {
+    same_entries_agree(packed, rows, a, b, equal)
+  }
+}
+
 // Rows that can be seen in the table to have the same entries were found to be alike.
-pub proof fn same_entries_agree<T: Owned>(
+proof fn same_entries_agree<T: Owned>(
   packed: CompactTable<T>,
   rows: [Row<T>],
   a: Int,
