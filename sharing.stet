@@ -57,10 +57,6 @@ internal fn lay_out_shared<T: Owned + Copy>(
 
   tops = topmost_alike(rows, equal)
   prove if is_equivalence(equal) {
-    every top in tops { tops[top] == top }
-  }
-
-  prove if is_equivalence(equal) {
     every a in 0..rows.size {
       every b in 0..rows.size {
         if agree(rows, a, b, rows[a].entries.size, equal) { tops[a] == tops[b] }

@@ -353,7 +353,6 @@ pub fn change_cell<T: Owned + Copy>(
 
   sharing.join_alike(edit rows, edit tops, row, equal)
   spec sets = rows
-
   compact_table = sharing.lay_out_sets(rows, tops, compact_table.columns, blank)
   prove every at, top in tops { compact.has_entries(compact_table, at, sets[top].entries) }
   prove every at in 0..before.rows() { at == row or sharing.keeps_slots(before, compact_table, at) }

@@ -182,8 +182,6 @@ proof fn alike_rows_are_fully_shared<T: Owned>(
 
   claim is_fully_shared(packed, equal)
 
-  prove has_no_slot_for_default(packed, equal)
-  prove every at, row in rows { reads_as(packed, at, row, equal) }
   prove every a in 0..rows.size {
     every b in 0..rows.size {
       if have_same_entries(packed, a, b, equal) { share_slots(packed, a, b) }
