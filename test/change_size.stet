@@ -3,8 +3,9 @@
 
 import json
 import random
-import sparsetable { Cell, CompactTable, Offset, change_cell, no_owner, pack }
+import sparsetable { Cell, CompactTable, Offset, change_cell, pack }
 import tasks
+import ../tests/common { slots_used }
 
 // Loads the table, and changes it.
 fn changed(
@@ -22,8 +23,6 @@ fn changed(
     loaded
   })
 }
-
-fn slots_used(packed: CompactTable<Text>) -> Int { packed.slot_sets.count(set => set != no_owner) }
 
 fn change_one_of_many_that_share() {
   packed = CompactTable<Text> {
