@@ -1,12 +1,8 @@
-// Reorders the cells under a test that calls different values equal. Every cell's value can be told
-// from all the others, so `==` on two tables sees which of the equal values each has stored.
+// Reorders the cells under a test that calls different values equal.
 
 import random
 import sparsetable { Cell, Table, pack }
-
-data Value { key: Int, origin: Int }
-
-const blank = Value { key: 0, origin: -1 }
+import ./keyed { Value, blank }
 
 fn pack_by_key(rows: Int, columns: Int, cells: [Cell<Value>]) -> Table<Value> {
   pack(rows, columns, cells, blank, (a, b) => a.key == b.key)
