@@ -1,7 +1,7 @@
 import ./input { Entry }
 
 // Takes rows with a character for each entry, and "_" in the other columns. Case is ignored.
-fn tops_of(pictures: [Str]) -> List<Size> {
+fn topmost_in(pictures: [Str]) -> List<Size> {
   var rows = List<Row<u8>>()
   for picture in pictures {
     var entries = List<Entry<u8>>()
@@ -16,16 +16,16 @@ fn tops_of(pictures: [Str]) -> List<Size> {
 }
 
 test "rows are alike if they have equal values in the same columns, whatever their defaults" {
-  expect tops_of(["a_b", "___", "A_B", "___", "a_b"]) == [0, 1, 0, 1, 0]
-  expect tops_of([]).is_empty()
+  expect topmost_in(["a_b", "___", "A_B", "___", "a_b"]) == [0, 1, 0, 1, 0]
+  expect topmost_in([]).is_empty()
 }
 
 test "rows aren't alike if one is shifted, or has an entry more" {
-  expect tops_of(["ab_", "_ab", "a_b", "abc", "a__"]) == [0, 1, 2, 3, 4]
+  expect topmost_in(["ab_", "_ab", "a_b", "abc", "a__"]) == [0, 1, 2, 3, 4]
 }
 
 test "rows that part from the first at the same entry are still told apart" {
-  expect tops_of(["aaa", "aba", "abb", "aca", "bbb", "abb", "aca", "aab", "aba"])
+  expect topmost_in(["aaa", "aba", "abb", "aca", "bbb", "abb", "aca", "aab", "aba"])
     == [0, 1, 2, 3, 4, 2, 3, 7, 1]
 }
 
@@ -34,7 +34,7 @@ type Line = (Letter, Letter?, Letter, Letter)
 
 test "each row gets the first that's like it" (lines: List<Line>) {
   pictures = lines.map(((p, q, r, s)) => "{p.name}{q?.name else "_"}{r.name}{s.name}")
-  for row, top in tops_of(pictures.map(picture => picture[..])) {
+  for row, top in topmost_in(pictures.map(picture => picture[..])) {
     expect pictures.find(pictures[row]) == top
   }
 }

@@ -14,11 +14,7 @@ fn reloaded<T: Owned + Json + Bytes<bytes.Anywhere>>(packed: Table<T>) -> List<T
 
 // Packs two rows and a spare column. The first row has each value once. The second has the first
 // value throughout, so that each is saved as a default as well as in a slot.
-fn pack_both_ways<T: Owned + Copy>(
-  values: [T],
-  blank: T,
-  equal: pure fn(T, T) -> Bool,
-) -> Table<T> {
+fn pack_two_rows<T: Owned + Copy>(values: [T], blank: T, equal: pure fn(T, T) -> Bool) -> Table<T> {
   var cells = List<Cell<T>>()
   for column, value in values {
     cells.push(Cell { row: 0, column, value })
@@ -29,7 +25,7 @@ fn pack_both_ways<T: Owned + Copy>(
 }
 
 fn check_floats(floats: [F64], blank: F64) {
-  for loaded in reloaded(pack_both_ways(floats, blank, (a, b) => a.bits() == b.bits())) {
+  for loaded in reloaded(pack_two_rows(floats, blank, (a, b) => a.bits() == b.bits())) {
     for column, float in floats {
       expect loaded.get(0, column)?.bits() == float.bits()
       expect loaded.get(1, column)?.bits() == floats[0].bits()
@@ -63,7 +59,7 @@ test "any floats read back" (patterns: List<u64>, blank: F64) {
 test "a none reads back as a cell's value, and not as a cell outside the table" {
   values: List<Int?> = [each(none, some(0)), none, 0, Int.min_value(), Int.max_value()]
   blank: Int? = each(none, some(0), some(7))
-  for loaded in reloaded(pack_both_ways(values, blank, (a, b) => a == b)) {
+  for loaded in reloaded(pack_two_rows(values, blank, (a, b) => a == b)) {
     for column, value in values {
       expect loaded.get(0, column) is some(found) and found == value
       expect loaded.get(1, column) is some(found) and found == values[0]
@@ -93,7 +89,7 @@ test "offsets load up to their limits, and no further" {
 }
 
 test "a file that's cut short is refused" {
-  packed = pack_both_ways([1, 2, 300], 0, (a, b) => a == b)
+  packed = pack_two_rows([1, 2, 300], 0, (a, b) => a == b)
   text = json.encode(packed)
   for size in 0..text.size { expect json.try_decode<Table<Int>>(text[..size]) is none }
 
