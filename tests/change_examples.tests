@@ -51,6 +51,13 @@ test "a row keeps its default when the only cell that listed it is changed" {
   expect lines_of(packed) == ["r2 r2 s3 r2 r2"] and slots_of(packed) == "s3"
 }
 
+test "a new value that's equal to the blank is stored as it's given" {
+  var packed = pack_lines(["s1 r1 r1 . ."])
+  change_ignoring_case(edit packed, 0, 3, "E")
+  expect lines_of(packed) == ["s1 r1 r1 E r1"]
+  expect slots_of(packed) == "s1 _ _ E" and packed.values == ["s1", "e", "e", "E"]
+}
+
 test "a cell of the widest row can be changed" {
   last = (1 << 56) - 1
   var packed = pack_actions(2, last + 1, cells_in([". r1", "s1"]))
@@ -138,6 +145,31 @@ test "a changed row joins the topmost of the rows that have its entries" {
   expect lines_of(packed) == ["SA e e", "SA e e", "Sa e e"] and slots_used(packed) == 2
 }
 
+test "the topmost row can leave its set, and a change back gives the first arrays" {
+  first = pack_lines(["s1 . s2 . .", "s1 . s2 . .", "s1 . s2 . ."])
+  var packed = copy first
+  change(edit packed, 0, 0, "s7")
+  expect packed.row_sets == [0, 1, 1] and packed.offsets == [0, 1, 1]
+  expect slots_of(packed) == "s7 s1 s2 s2"
+
+  change(edit packed, 0, 0, "s1")
+  expect packed == first and packed.row_sets == [0, 0, 0] and slots_of(packed) == "s1 _ s2"
+}
+
+test "a row that loses its last entry joins the rows that have none" {
+  var packed = pack_lines([". . .", "s1 . .", ". r1 ."])
+  change(edit packed, 1, 0, "e")
+  expect lines_of(packed) == ["e e e", "e e e", "r1 r1 r1"]
+  expect packed.row_sets == [0, 0, 0] and packed.offsets == [0, 0, 0] and packed.values.is_empty()
+}
+
+test "a cell that has a slot counts as an entry, even if the test calls it the row's default" {
+  var packed = pack_lines([". E . .", "s1 . . ."])
+  change_ignoring_case(edit packed, 0, 0, "s1")
+  expect lines_of(packed) == ["s1 E e e", "s1 e e e"]
+  expect packed.row_sets == [0, 1] and slots_of(packed) == "s1 E s1"
+}
+
 // Tables that weren't just packed.
 
 test "a table that was loaded can be changed, and saved again" {
@@ -157,4 +189,19 @@ test "a copy of an embedded table can be changed" {
   var packed = embedded
   change(edit packed, 1, 0, "e")
   expect lines_of(packed) == ["s1 r1 r1", "e e e"] and embedded.get(1, 0) == "s1"
+}
+
+test "if a set is used at several offsets, a change gives each its own slots" {
+  var packed = CompactTable<Text> {
+    columns: 2,
+    defaults: ["e", "e", "e"],
+    offsets: [0, 1, 2],
+    row_sets: [0, 0, 0],
+    slot_sets: [0, 0, 0, 0],
+    values: ["a", "b", "c", "d"],
+  }
+
+  change(edit packed, 0, 0, "x")
+  expect lines_of(packed) == ["x b", "b c", "c d"]
+  expect packed.row_sets == [0, 1, 2] and slots_of(packed) == "x b b c c d"
 }

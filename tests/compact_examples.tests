@@ -1,6 +1,7 @@
 // Compact tables whose packing was worked out by hand. actions.tests says how they're written.
 
 import bytes
+import codec
 import json
 import sparsetable { Cell, CompactTable, Position, no_owner, pack, pack_compact }
 import ./actions { lines_of, pack_actions, pack_ignoring_case, pack_lines, slots_of }
@@ -75,6 +76,35 @@ test "faults are reported as they are for an ordinary table" {
   })
 
   expect pack_actions(each(-1, (1 << 31) + 1), 3, []) fails :bad_dimensions
+}
+
+// Returns the text of the failure, or none if the table is packed.
+fn failure_text(rows: Int, columns: Int, cells: [Cell<Text>], is_compact: Bool) -> Text? {
+  if is_compact {
+    _ = pack_actions(rows, columns, cells) catch fault { return "{fault}" }
+  } else {
+    _ = pack(rows, columns, cells, "e", (a, b) => a == b) catch fault { return "{fault}" }
+  }
+
+  none
+}
+
+test "a failure's text says what's wrong, for both ways to pack" {
+  is_compact = each(false, true)
+  expect failure_text(-1, 3, [], is_compact)
+    == "a table must have from 0 to 2^31 rows, and from 0 to 2^56 columns"
+  expect failure_text(2, 3, cells_in([".", ".", "s1"]), is_compact)
+    == "the cell at row 2, column 0 is outside the table"
+}
+
+test "a compact table's bytes are those that an earlier version saved, and still load" {
+  hex = "8626221e3da0417c78b87f8f9062427231416542000042000061427331410003"
+  saved = codec.from_hex(hex) else panic("that isn't hex")
+  expect bytes.encode(pack_lines(["s1 r1 .", "s1 . ."])) == saved
+
+  loaded = bytes.try_decode<CompactTable<Text>>(saved) else panic("the bytes were refused")
+  expect lines_of(loaded) == ["s1 r1 r1", "s1 e e"]
+  expect loaded.row_sets == [0, 0] and slots_of(loaded) == "s1"
 }
 
 test "a compact table with no cells has no slots" {
