@@ -2,14 +2,8 @@
 # Releases and runs a program that imports the package, with types and tests that our proofs don't
 # cover. A `proved require` on a `pub` function would have to be proved again in that release, which
 # takes a minute and may fail, so our helpers that have one are `internal`.
-set -eu
-
-package=$PWD
-work=$(mktemp -d)
-trap 'rm -rf "$work"' EXIT
-stet new "$work/user" tool empty
-cd "$work/user"
-stet add "$package" local/sparsetable
+. test/support/common.sh
+enter_new_importer user
 
 cat > src/main.stet <<'STET'
 import local/sparsetable { Cell }

@@ -1,14 +1,8 @@
 #!/bin/sh
 # Releases and runs a program that says `must not panic`, and uses all that the package offers. Its
 # release proves the package's guards again, and can be refused even though our own proofs pass.
-set -eu
-
-package=$PWD
-work=$(mktemp -d)
-trap 'rm -rf "$work"' EXIT
-stet new "$work/user" tool empty
-cd "$work/user"
-stet add "$package" local/sparsetable
+. test/support/common.sh
+enter_new_importer user
 
 cat > src/main.stet <<'STET'
 must not panic

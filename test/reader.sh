@@ -2,14 +2,8 @@
 # Saves random tables of many types as JSON, and reads every cell with the Python that's in
 # README.md, for both kinds of table. How a list is written depends on the type of its items. Then
 # compares that Python with `get`, in and around tables whose arrays are random.
-set -eu
-
-package=$PWD
-work=$(mktemp -d)
-trap 'rm -rf "$work"' EXIT
-stet new "$work/user" tool empty
-cd "$work/user"
-stet add "$package" local/sparsetable
+. test/support/common.sh
+enter_new_importer user
 
 cat > src/main.stet <<'STET'
 import json { Json }
@@ -128,7 +122,7 @@ STET
 
 stet build src/main.stet --dev -o save
 ./save > tables
-sed -n '/^```python$/,/^```$/p' "$package/README.md" | grep -v '^```' > reader.py
+readme_code 'The arrays' > reader.py
 
 python3 - <<'PYTHON'
 import json

@@ -1,16 +1,11 @@
 #!/bin/sh
 # Saves a table of items by the lines of README.md's first example, and loads it by them in a
 # program whose item has a second version. It does that for both kinds of table.
-set -eu
-
-package=$PWD
-work=$(mktemp -d)
-trap 'rm -rf "$work"' EXIT
+. test/support/common.sh
 
 # Prints the example's lines that match a pattern, for items in this kind of table.
 documented() {
-  sed -n '/^```stet$/,/^```$/p; /^```$/q' "$package/README.md" \
-    | sed -nE "s/Table<Text>/$kind<Item>/; /$1/p"
+  readme_code 'sparsetable' | sed -nE "s/Table<Text>/$kind<Item>/; /$1/p"
 }
 
 write_main() {
@@ -27,9 +22,7 @@ write_main() {
 
 try() {
   kind=$1
-  stet new "$work/$kind" tool empty
-  cd "$work/$kind"
-  stet add "$package" local/sparsetable
+  enter_new_importer "$kind"
 
   write_main <<STET
 data Item { price: u32 }
