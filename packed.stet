@@ -1,4 +1,8 @@
-// The packed form of a table, and how to look a cell up in it.
+// The ordinary table that `pack` gives, and the limits and offsets that a compact table shares.
+//
+// An importer's record of its saved types names this file for `Table` and `Offset`, and
+// compact.stet for `CompactTable`. Moving one of them, or renaming its file, would stop that
+// program's release.
 
 import bytes { Bytes }
 import json { Json }
@@ -13,7 +17,7 @@ pub const max_rows = 1 << 31
 // was slid to the left of its column.
 pub type Offset = Int where -(1 << 56) <= it <= 1 << 56
 
-// A packed table. A row and a column lead to the slot `offsets[row] + column`. If that slot exists
+// An ordinary table. A row and a column lead to the slot `offsets[row] + column`. If that exists
 // and `owners` says that the row has it, the cell is in `values`. Otherwise it's `defaults[row]`.
 pub data Table<T: Owned> {
   columns: Size,
