@@ -44,27 +44,27 @@ pub fn CompactTable.get(self, row: Int, column: Int) -> read T? {
 }
 
 // Whether a lookup of this cell finds a slot, and not the row's default.
-pub spec fn has_slot<T: Owned>(packed: CompactTable<T>, row: Int, column: Int) -> Bool {
-  0 <= row < packed.rows()
-    and 0 <= column < packed.columns
-    and 0 <= packed.offsets[row] + column < packed.slot_sets.size
-    and packed.slot_sets[packed.offsets[row] + column] == packed.row_sets[row]
+pub spec fn has_slot<T: Owned>(compact: CompactTable<T>, row: Int, column: Int) -> Bool {
+  0 <= row < compact.rows()
+    and 0 <= column < compact.columns
+    and 0 <= compact.offsets[row] + column < compact.slot_sets.size
+    and compact.slot_sets[compact.offsets[row] + column] == compact.row_sets[row]
 }
 
-pub spec fn share_slots<T: Owned>(packed: CompactTable<T>, a: Int, b: Int) -> Bool {
-  0 <= a < packed.rows()
-    and 0 <= b < packed.rows()
-    and packed.row_sets[a] == packed.row_sets[b]
-    and packed.offsets[a] == packed.offsets[b]
+pub spec fn share_slots<T: Owned>(compact: CompactTable<T>, a: Int, b: Int) -> Bool {
+  0 <= a < compact.rows()
+    and 0 <= b < compact.rows()
+    and compact.row_sets[a] == compact.row_sets[b]
+    and compact.offsets[a] == compact.offsets[b]
 }
 
 // Whether a row's slots hold exactly these entries.
-pub spec fn has_entries<T: Owned>(packed: CompactTable<T>, row: Int, entries: [Entry<T>]) -> Bool {
+pub spec fn has_entries<T: Owned>(compact: CompactTable<T>, row: Int, entries: [Entry<T>]) -> Bool {
   (every entry in entries {
-    has_slot(packed, row, entry.column)
-      and identical(packed.values[packed.offsets[row] + entry.column], entry.value)
+    has_slot(compact, row, entry.column)
+      and identical(compact.values[compact.offsets[row] + entry.column], entry.value)
   })
-    and every column in 0..packed.columns {
-      not has_slot(packed, row, column) or has_column(entries, column)
+    and every column in 0..compact.columns {
+      not has_slot(compact, row, column) or has_column(entries, column)
     }
 }

@@ -18,10 +18,10 @@ fn sample() -> CompactTable<Text> {
 }
 
 test "a cell is in its slot if that's in its row's set, and is otherwise the row's default" {
-  packed = sample()
-  expect packed.rows() == 4
+  compact = sample()
+  expect compact.rows() == 4
   for row, line in [".a.b", "cxxx", "yayb", "...."] {
-    for column in 0..4 { expect packed.get(row, column) == line[column..column + 1] }
+    for column in 0..4 { expect compact.get(row, column) == line[column..column + 1] }
   }
 }
 

@@ -92,33 +92,33 @@ pub proof fn saved_compact_tables_read_back(
 }
 
 pub fn change_int_by(
-  edit packed: CompactTable<Int>,
+  edit compact: CompactTable<Int>,
   row: Int,
   column: Int,
   value: Int,
   blank: Int,
   equal: pure fn(Int, Int) -> Bool,
 ) {
-  change_cell(edit packed, row, column, value, blank, equal)
+  change_cell(edit compact, row, column, value, blank, equal)
 }
 
 // A changed cell reads as its new value once the table is saved and loaded, in both formats.
 pub fn changed_text_reads_back(
-  edit packed: CompactTable<Text>,
+  edit compact: CompactTable<Text>,
   row: Int,
   column: Int,
   value: Text,
   blank: Text,
 ) {
   claim if succeeds {
-    json.try_decode<CompactTable<Text>>(json.encode(packed)) is some(loaded)
+    json.try_decode<CompactTable<Text>>(json.encode(compact)) is some(loaded)
       and loaded.get(row, column) == value
   }
 
   claim if succeeds {
-    bytes.try_decode<CompactTable<Text>>(bytes.encode(packed)) is some(loaded)
+    bytes.try_decode<CompactTable<Text>>(bytes.encode(compact)) is some(loaded)
       and loaded.get(row, column) == value
   }
 
-  change_cell(edit packed, row, column, value, blank, (a, b) => a == b)
+  change_cell(edit compact, row, column, value, blank, (a, b) => a == b)
 }

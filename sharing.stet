@@ -284,20 +284,20 @@ fn find_or_add<T: Owned>(
 
 // Whether two rows differ from their defaults in the same columns, and have equal values there.
 pub spec fn have_same_entries<T: Owned>(
-  packed: CompactTable<T>,
+  compact: CompactTable<T>,
   a: Int,
   b: Int,
   equal: pure fn(T, T) -> Bool,
 ) -> Bool {
-  require 0 <= a < packed.rows(), 0 <= b < packed.rows()
+  require 0 <= a < compact.rows(), 0 <= b < compact.rows()
 
-  every column in 0..packed.columns {
-    packed.get(a, column) is some(x)
-      and packed.get(b, column) is some(y)
-      and if equal(x, packed.defaults[a]) {
-        equal(y, packed.defaults[b])
+  every column in 0..compact.columns {
+    compact.get(a, column) is some(x)
+      and compact.get(b, column) is some(y)
+      and if equal(x, compact.defaults[a]) {
+        equal(y, compact.defaults[b])
       } else {
-        not equal(y, packed.defaults[b]) and equal(x, y)
+        not equal(y, compact.defaults[b]) and equal(x, y)
       }
   }
 }
@@ -319,32 +319,32 @@ pub spec fn have_equal_entries<T: Owned>(
 
 // Whether two rows have slots for the same columns, with equal values in them.
 pub spec fn have_equal_slots<T: Owned>(
-  packed: CompactTable<T>,
+  compact: CompactTable<T>,
   a: Int,
   b: Int,
   equal: pure fn(T, T) -> Bool,
 ) -> Bool {
-  every column in 0..packed.columns {
-    if has_slot(packed, a, column) {
-      has_slot(packed, b, column)
+  every column in 0..compact.columns {
+    if has_slot(compact, a, column) {
+      has_slot(compact, b, column)
         and equal(
-          packed.values[packed.offsets[a] + column],
-          packed.values[packed.offsets[b] + column],
+          compact.values[compact.offsets[a] + column],
+          compact.values[compact.offsets[b] + column],
         )
     } else {
-      not has_slot(packed, b, column)
+      not has_slot(compact, b, column)
     }
   }
 }
 
 pub spec fn has_no_slot_for_default<T: Owned>(
-  packed: CompactTable<T>,
+  compact: CompactTable<T>,
   equal: pure fn(T, T) -> Bool,
 ) -> Bool {
-  every row in 0..packed.rows() {
-    every column in 0..packed.columns {
-      if has_slot(packed, row, column) {
-        not equal(packed.values[packed.offsets[row] + column], packed.defaults[row])
+  every row in 0..compact.rows() {
+    every column in 0..compact.columns {
+      if has_slot(compact, row, column) {
+        not equal(compact.values[compact.offsets[row] + column], compact.defaults[row])
       }
     }
   }
@@ -352,12 +352,12 @@ pub spec fn has_no_slot_for_default<T: Owned>(
 
 // Whether slots are only spent on entries, and rows with the same entries share theirs.
 pub spec fn is_fully_shared<T: Owned>(
-  packed: CompactTable<T>,
+  compact: CompactTable<T>,
   equal: pure fn(T, T) -> Bool,
 ) -> Bool {
-  has_no_slot_for_default(packed, equal) and every a in 0..packed.rows() {
-    every b in 0..packed.rows() {
-      if have_same_entries(packed, a, b, equal) { share_slots(packed, a, b) }
+  has_no_slot_for_default(compact, equal) and every a in 0..compact.rows() {
+    every b in 0..compact.rows() {
+      if have_same_entries(compact, a, b, equal) { share_slots(compact, a, b) }
     }
   }
 }

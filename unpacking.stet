@@ -7,25 +7,25 @@ import ./input { Entry }
 import ./packed { Offset, max_rows }
 
 // Returns, for each row, the topmost one that uses the same slots. Row `apart` is left by itself.
-internal fn tops_of<T: Owned>(packed: CompactTable<T>, apart: Size) -> List<Size> {
-  require packed.rows() <= max_rows
+internal fn tops_of<T: Owned>(compact: CompactTable<T>, apart: Size) -> List<Size> {
+  require compact.rows() <= max_rows
   claim never panics
-  claim result.size == packed.rows()
+  claim result.size == compact.rows()
   claim every row, top in result {
-    top <= row and (top == apart) == (row == apart) and share_slots(packed, top, row)
+    top <= row and (top == apart) == (row == apart) and share_slots(compact, top, row)
   }
 
   claim every a in 0..result.size {
     every b in 0..result.size {
-      if a != apart and b != apart and share_slots(packed, a, b) { result[a] == result[b] }
+      if a != apart and b != apart and share_slots(compact, a, b) { result[a] == result[b] }
     }
   }
 
   var firsts = Map<(i32, Offset), Size>(), tops = List<Size>()
-  for row in 0..packed.rows() {
+  for row in 0..compact.rows() {
     invariant tops.size == row and firsts.size <= row
     invariant every key, first in firsts {
-      first < row and first != apart and key == (packed.row_sets[first], packed.offsets[first])
+      first < row and first != apart and key == (compact.row_sets[first], compact.offsets[first])
     }
 
     invariant every done, top in tops {
@@ -33,11 +33,11 @@ internal fn tops_of<T: Owned>(packed: CompactTable<T>, apart: Size) -> List<Size
         and if done == apart {
           top == done
         } else {
-          firsts.get((packed.row_sets[done], packed.offsets[done])) == top
+          firsts.get((compact.row_sets[done], compact.offsets[done])) == top
         }
     }
 
-    key = (packed.row_sets[row], packed.offsets[row])
+    key = (compact.row_sets[row], compact.offsets[row])
     tops.push(if row == apart { row } else { firsts.get_or_insert(key, row) })
   }
 
@@ -46,23 +46,23 @@ internal fn tops_of<T: Owned>(packed: CompactTable<T>, apart: Size) -> List<Size
 
 // Returns each row's default. Only a row that's its own top is given its entries, so those that
 // many rows share are copied once.
-internal fn rows_of<T: Owned + Copy>(packed: CompactTable<T>, tops: [Size]) -> List<Row<T>> {
-  require tops.size == packed.rows()
+internal fn rows_of<T: Owned + Copy>(compact: CompactTable<T>, tops: [Size]) -> List<Row<T>> {
+  require tops.size == compact.rows()
   claim never panics
-  claim result.size == packed.rows()
+  claim result.size == compact.rows()
   claim every at, row in result {
-    row.is_valid(packed.columns)
-      and identical(row.default, packed.defaults[at])
-      and (tops[at] != at or has_entries(packed, at, row.entries))
+    row.is_valid(compact.columns)
+      and identical(row.default, compact.defaults[at])
+      and (tops[at] != at or has_entries(compact, at, row.entries))
   }
 
   // A table may have 2^56 columns, so this goes by the slots, and doesn't look each cell up.
-  slots = slots_by_set(packed.slot_sets)
-  List.filled_by(packed.rows(), row => {
-    if tops[row] == row and slots.get(packed.row_sets[row]) is some(own) {
-      row_of(packed, row, own)
+  slots = slots_by_set(compact.slot_sets)
+  List.filled_by(compact.rows(), row => {
+    if tops[row] == row and slots.get(compact.row_sets[row]) is some(own) {
+      row_of(compact, row, own)
     } else {
-      Row { default: packed.defaults[row], entries: [] }
+      Row { default: compact.defaults[row], entries: [] }
     }
   })
 }
@@ -86,20 +86,20 @@ fn slots_by_set(slot_sets: [i32]) -> Map<i32, List<Size>> {
 
 // Takes the slots of the row's set. Packing puts them all within the row's columns, but a table
 // that's written by hand may have one set for many rows, each at its own offset.
-fn row_of<T: Owned + Copy>(packed: CompactTable<T>, row: Size, slots: [Size]) -> Row<T> {
+fn row_of<T: Owned + Copy>(compact: CompactTable<T>, row: Size, slots: [Size]) -> Row<T> {
   // If this were a `proved require`, an importer's `must not panic` couldn't clear the index below.
-  require row < packed.rows()
-  proved require are_slots_of(packed.slot_sets, packed.row_sets[row], slots)
+  require row < compact.rows()
+  proved require are_slots_of(compact.slot_sets, compact.row_sets[row], slots)
   claim never panics
-  claim result.is_valid(packed.columns) and identical(result.default, packed.defaults[row])
-  claim has_entries(packed, row, result.entries)
+  claim result.is_valid(compact.columns) and identical(result.default, compact.defaults[row])
+  claim has_entries(compact, row, result.entries)
 
-  offset = packed.offsets[row]
+  offset = compact.offsets[row]
   first = slots.partition_point(slot => slot < offset)
-  end = slots.partition_point(slot => slot < offset + packed.columns)
+  end = slots.partition_point(slot => slot < offset + compact.columns)
   entries =
-    slots[first..end].map(slot => Entry { column: slot - offset, value: packed.values[slot] })
-  Row { default: packed.defaults[row], entries }
+    slots[first..end].map(slot => Entry { column: slot - offset, value: compact.values[slot] })
+  Row { default: compact.defaults[row], entries }
 }
 
 // Whether these are all of a set's slots, from left to right.

@@ -71,24 +71,24 @@ fn measure(shape: Shape) {
 fn measure_compact(shape: Shape) {
   cells = random_cells(shape)
   started = Clock.monotonic()
-  var packed = pack_compact(shape.rows, shape.columns, cells, 0, (a, b) => a == b, a => a % 2 == 0)
+  var compact = pack_compact(shape.rows, shape.columns, cells, 0, (a, b) => a == b, a => a % 2 == 0)
   was_packed = Clock.monotonic()
   for cell in cells {
-    if packed.get(cell.row, cell.column) != cell.value { panic("a lookup was wrong") }
+    if compact.get(cell.row, cell.column) != cell.value { panic("a lookup was wrong") }
   }
 
   lookup_ns = (Clock.monotonic() - was_packed).micros() * 1_000 / cells.size
   Console.print(
-    "  compact: {packed.values.size} slots, packed in {(was_packed - started).ms()} ms, "
+    "  compact: {compact.values.size} slots, packed in {(was_packed - started).ms()} ms, "
       + "{lookup_ns} ns a lookup"
   )
 
   change_started = Clock.monotonic()
-  change_cell(edit packed, cells[0].row, cells[0].column, -2, 0, (a, b) => a == b)
+  change_cell(edit compact, cells[0].row, cells[0].column, -2, 0, (a, b) => a == b)
   Console.print("  a change: {(Clock.monotonic() - change_started).ms()} ms")
   for at, cell in cells {
     expected = if at == 0 { -2 } else { cell.value }
-    if packed.get(cell.row, cell.column) != expected { panic("a lookup was wrong after a change") }
+    if compact.get(cell.row, cell.column) != expected { panic("a lookup was wrong after a change") }
   }
 
   _ = Stdout.flush()

@@ -136,42 +136,42 @@ proof fn forks_once<T: Owned>(
 
 // Whether the table reads as this row, none of whose entries is its default.
 spec fn reads_as<T: Owned>(
-  packed: CompactTable<T>,
+  compact: CompactTable<T>,
   at: Int,
   row: Row<T>,
   equal: pure fn(T, T) -> Bool,
 ) -> Bool {
-  0 <= at < packed.rows()
-    and row.is_valid(packed.columns)
-    and identical(packed.defaults[at], row.default)
+  0 <= at < compact.rows()
+    and row.is_valid(compact.columns)
+    and identical(compact.defaults[at], row.default)
     and (every entry in row.entries {
       not equal(entry.value, row.default)
-        and packed.get(at, entry.column) is some(found)
+        and compact.get(at, entry.column) is some(found)
         and equal(entry.value, found)
     })
-    and every column in 0..packed.columns {
-      has_column(row.entries, column) or identical(packed.get(at, column), some(row.default))
+    and every column in 0..compact.columns {
+      has_column(row.entries, column) or identical(compact.get(at, column), some(row.default))
     }
 }
 
 // If the rows that are alike have one top, and each has its top's entries, no more can share.
 proof fn alike_rows_are_fully_shared<T: Owned>(
-  packed: CompactTable<T>,
+  compact: CompactTable<T>,
   rows: [Row<T>],
   tops: [Size],
   equal: pure fn(T, T) -> Bool,
 ) {
-  require is_equivalence(equal), rows.size == packed.rows(), tops.size == rows.size
+  require is_equivalence(equal), rows.size == compact.rows(), tops.size == rows.size
   require every at, row in rows {
-    row.is_valid(packed.columns)
-      and identical(packed.defaults[at], row.default)
+    row.is_valid(compact.columns)
+      and identical(compact.defaults[at], row.default)
       and every entry in row.entries { not equal(entry.value, row.default) }
   }
 
   require every at, top in tops {
     agree(rows, top, at, rows[at].entries.size, equal)
-      and share_slots(packed, at, top)
-      and has_entries(packed, at, rows[top].entries)
+      and share_slots(compact, at, top)
+      and has_entries(compact, at, rows[top].entries)
   }
 
   require every a in 0..rows.size {
@@ -180,28 +180,28 @@ proof fn alike_rows_are_fully_shared<T: Owned>(
     }
   }
 
-  claim is_fully_shared(packed, equal)
+  claim is_fully_shared(compact, equal)
 
   prove every a in 0..rows.size {
     every b in 0..rows.size {
-      if have_same_entries(packed, a, b, equal) { share_slots(packed, a, b) }
+      if have_same_entries(compact, a, b, equal) { share_slots(compact, a, b) }
     }
   } by {
-    same_entries_agree(packed, rows, a, b, equal)
+    same_entries_agree(compact, rows, a, b, equal)
   }
 }
 
 // Rows that can be seen in the table to have the same entries were found to be alike.
 proof fn same_entries_agree<T: Owned>(
-  packed: CompactTable<T>,
+  compact: CompactTable<T>,
   rows: [Row<T>],
   a: Int,
   b: Int,
   equal: pure fn(T, T) -> Bool,
 ) {
   require is_equivalence(equal), 0 <= a < rows.size, 0 <= b < rows.size
-  require reads_as(packed, a, rows[a], equal), reads_as(packed, b, rows[b], equal)
-  require have_same_entries(packed, a, b, equal)
+  require reads_as(compact, a, rows[a], equal), reads_as(compact, b, rows[b], equal)
+  require have_same_entries(compact, a, b, equal)
   claim agree(rows, a, b, rows[a].entries.size, equal)
 
   same_columns_line_up(rows[a].entries, rows[b].entries)
@@ -218,16 +218,16 @@ proof fn same_columns_line_up<T: Owned>(a: [Entry<T>], b: [Entry<T>]) {
 
 // Rows that can be seen in the table to have equal slots were given equal entries.
 pub proof fn equal_slots_have_equal_entries<T: Owned>(
-  packed: CompactTable<T>,
+  compact: CompactTable<T>,
   a: Int,
   b: Int,
   a_entries: [Entry<T>],
   b_entries: [Entry<T>],
   equal: pure fn(T, T) -> Bool,
 ) {
-  require is_ordered(a_entries), has_entries(packed, a, a_entries)
-  require is_ordered(b_entries), has_entries(packed, b, b_entries)
-  require have_equal_slots(packed, a, b, equal)
+  require is_ordered(a_entries), has_entries(compact, a, a_entries)
+  require is_ordered(b_entries), has_entries(compact, b, b_entries)
+  require have_equal_slots(compact, a, b, equal)
   claim have_equal_entries(a_entries, b_entries, equal)
 
   same_columns_line_up(a_entries, b_entries)
@@ -306,12 +306,12 @@ pub proof fn stays_fully_shared<T: Owned>(
 
 // If no slot holds its row's default, a row's entries are just the cells that have slots.
 proof fn entries_are_slots<T: Owned>(
-  packed: CompactTable<T>,
+  compact: CompactTable<T>,
   a: Int,
   b: Int,
   equal: pure fn(T, T) -> Bool,
 ) {
-  require is_equivalence(equal), has_no_slot_for_default(packed, equal)
-  require 0 <= a < packed.rows(), 0 <= b < packed.rows()
-  claim have_same_entries(packed, a, b, equal) == have_equal_slots(packed, a, b, equal)
+  require is_equivalence(equal), has_no_slot_for_default(compact, equal)
+  require 0 <= a < compact.rows(), 0 <= b < compact.rows()
+  claim have_same_entries(compact, a, b, equal) == have_equal_slots(compact, a, b, equal)
 }

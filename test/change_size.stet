@@ -9,14 +9,14 @@ import ../tests/common { slots_used }
 
 // Loads the table, and changes it.
 fn changed(
-  packed: CompactTable<Text>,
+  compact: CompactTable<Text>,
   row: Int,
   column: Int,
   value: Text,
   memory: Int,
   time: Duration,
 ) -> CompactTable<Text> {
-  saved = json.encode(packed)
+  saved = json.encode(compact)
   tasks.isolated(limits: tasks.Limits { cpu: :total(time), memory }, () => {
     var loaded = json.decode<CompactTable<Text>>(saved)
     change_cell(edit loaded, row, column, value, "e", (a, b) => a == b)
@@ -25,7 +25,7 @@ fn changed(
 }
 
 fn change_one_of_many_that_share() {
-  packed = CompactTable<Text> {
+  compact = CompactTable<Text> {
     columns: 1_200,
     defaults: List<Text>.filled(50_000, "e"),
     offsets: List<Offset>.filled(50_000, 0),
@@ -34,7 +34,7 @@ fn change_one_of_many_that_share() {
     values: List.filled_by(550, column => "s{column}"),
   }
 
-  after = changed(packed, 5, 7, "x", 100_000_000, 2s)
+  after = changed(compact, 5, 7, "x", 100_000_000, 2s)
   if after.get(5, 7) != "x" { panic("the cell wasn't changed") }
   if after.get(4, 7) != "s7" or after.get(6, 7) != "s7" { panic("another row was changed") }
   if slots_used(after) != 1_100 { panic("the other rows no longer share") }
@@ -42,7 +42,7 @@ fn change_one_of_many_that_share() {
 
 fn change_one_of_many_that_differ() {
   sets = List.filled_by(100_000, row => i32(row))
-  packed = CompactTable<Text> {
+  compact = CompactTable<Text> {
     columns: 26,
     defaults: List<Text>.filled(100_000, "e"),
     offsets: List<Offset>.filled_by(100_000, row => row),
@@ -51,7 +51,7 @@ fn change_one_of_many_that_differ() {
     values: List.filled_by(100_000, row => "{row}"),
   }
 
-  after = changed(packed, 0, 0, "99999", 100_000_000, 2s)
+  after = changed(compact, 0, 0, "99999", 100_000_000, 2s)
   if after.row_sets[0] != 0 or after.row_sets[99_999] != 0 { panic("the rows don't share") }
   if slots_used(after) != 99_999 { panic("the wrong number of slots is used") }
 }
@@ -82,7 +82,7 @@ fn change_in_proportion(rows: Int, sets: Int, entries: Int, edit rng: random.Rng
   placed = pack(sets, entries * 8, cells, "e", (a, b) => a == b)
   placing = Clock.monotonic() - started
 
-  packed = CompactTable<Text> {
+  compact = CompactTable<Text> {
     columns: placed.columns,
     defaults: List<Text>.filled(rows, "e"),
     offsets: List<Offset>.filled_by(rows, row => placed.offsets[row % sets]),
@@ -91,10 +91,10 @@ fn change_in_proportion(rows: Int, sets: Int, entries: Int, edit rng: random.Rng
     values: placed.values,
   }
 
-  (row, column) = (rng.below(rows), rng.below(packed.columns))
+  (row, column) = (rng.below(rows), rng.below(compact.columns))
   Console.print("{rows} rows in {sets} sets of {entries} entries")
-  memory = 400 * (rows + packed.values.size + entries * 8)
-  after = changed(packed, row, column, "x", memory, placing * 4 + 2s)
+  memory = 400 * (rows + compact.values.size + entries * 8)
+  after = changed(compact, row, column, "x", memory, placing * 4 + 2s)
   if after.get(row, column) != "x" { panic("the cell wasn't changed") }
 }
 

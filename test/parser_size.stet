@@ -37,9 +37,9 @@ fn cells_of(kind: Kind) -> List<Cell<Text>> {
   cells
 }
 
-fn check_cells(packed: CompactTable<Text>, cells: [Cell<Text>]) {
+fn check_cells(compact: CompactTable<Text>, cells: [Cell<Text>]) {
   for cell in cells {
-    if packed.get(cell.row, cell.column) != cell.value { panic("a lookup was wrong") }
+    if compact.get(cell.row, cell.column) != cell.value { panic("a lookup was wrong") }
   }
 }
 
@@ -47,22 +47,22 @@ fn main() {
   for kind in Kind.all {
     var cells = cells_of(kind)
     started = Clock.monotonic()
-    var packed = pack_compact(rows, columns, cells, "e", (a, b) => a == b, a => a.starts_with("r"))
+    var compact = pack_compact(rows, columns, cells, "e", (a, b) => a == b, a => a.starts_with("r"))
     took = Clock.monotonic() - started
-    Console.print("{kind.name}: {cells.size} cells, {packed.values.size} slots, {took.ms()} ms")
+    Console.print("{kind.name}: {cells.size} cells, {compact.values.size} slots, {took.ms()} ms")
 
     if cells.size < 200_000 { panic("the table is too small") }
 
     // The slowest takes about a second here, unoptimized. The rest is room for a busy machine.
     if took > 8s { panic("packing took more than a few seconds") }
-    check_cells(packed, cells)
+    check_cells(compact, cells)
 
     cells[0].value = "accept"
     change_started = Clock.monotonic()
-    change_cell(edit packed, cells[0].row, cells[0].column, "accept", "e", (a, b) => a == b)
+    change_cell(edit compact, cells[0].row, cells[0].column, "accept", "e", (a, b) => a == b)
     change_took = Clock.monotonic() - change_started
     Console.print("  a change: {change_took.ms()} ms")
     if change_took > 8s { panic("a change took more than a few seconds") }
-    check_cells(packed, cells)
+    check_cells(compact, cells)
   }
 }

@@ -23,17 +23,17 @@ pub fn pack_ignoring_case(lines: [Str]) -> CompactTable<Text> {
   )
 }
 
-pub fn lines_of(packed: CompactTable<Text>) -> List<Text> {
-  List.filled_by(packed.rows(), row => {
-    List.filled_by(packed.columns, column => "{packed.get(row, column) else "outside"}").join(" ")
+pub fn lines_of(compact: CompactTable<Text>) -> List<Text> {
+  List.filled_by(compact.rows(), row => {
+    List.filled_by(compact.columns, column => "{compact.get(row, column) else "outside"}").join(" ")
   })
 }
 
 // The values in the slots, with "_" for each that isn't used.
-pub fn slots_of(packed: CompactTable<Text>) -> Text {
+pub fn slots_of(compact: CompactTable<Text>) -> Text {
   List
-    .filled_by(packed.values.size, slot => {
-      if packed.slot_sets[slot] == no_owner { "_" } else { "{packed.values[slot]}" }
+    .filled_by(compact.values.size, slot => {
+      if compact.slot_sets[slot] == no_owner { "_" } else { "{compact.values[slot]}" }
     })
     .join(" ")
 }

@@ -14,27 +14,27 @@ type FewColumns = Int where 0 <= it <= 6
 
 // Looks for each cell's slot, and writes the new value over one. The other rows share as they did,
 // and the changed one joins the topmost that has the same entries.
-fn plain_change(packed: CompactTable<Value>, cell: Cell<Value>) -> CompactTable<Value> {
-  if packed.get(cell.row, cell.column)?.key == cell.value.key { return packed }
+fn plain_change(compact: CompactTable<Value>, cell: Cell<Value>) -> CompactTable<Value> {
+  if compact.get(cell.row, cell.column)?.key == cell.value.key { return compact }
 
-  var stored = List.filled(packed.rows(), List<(Int, Value)>())
-  for row, default in packed.defaults {
-    for column in 0..packed.columns {
-      slot = packed.offsets[row] + column
+  var stored = List.filled(compact.rows(), List<(Int, Value)>())
+  for row, default in compact.defaults {
+    for column in 0..compact.columns {
+      slot = compact.offsets[row] + column
       if row == cell.row and column == cell.column {
         if cell.value.key != default.key { stored[row].push((column, cell.value)) }
-      } else if packed.slot_sets.get(slot) == packed.row_sets[row] {
-        stored[row].push((column, packed.values[slot]))
+      } else if compact.slot_sets.get(slot) == compact.row_sets[row] {
+        stored[row].push((column, compact.values[slot]))
       }
     }
   }
 
-  var labels = List<(i32, Int)?>.filled_by(packed.rows(), row => {
-    (packed.row_sets[row], packed.offsets[row])
+  var labels = List<(i32, Int)?>.filled_by(compact.rows(), row => {
+    (compact.row_sets[row], compact.offsets[row])
   })
 
   labels[cell.row] = none
-  for other in 0..packed.rows() {
+  for other in 0..compact.rows() {
     if other != cell.row and keys_of(stored[other]) == keys_of(stored[cell.row]) {
       labels[cell.row] = labels[other]
       stored[cell.row] = stored[other]
@@ -42,31 +42,31 @@ fn plain_change(packed: CompactTable<Value>, cell: Cell<Value>) -> CompactTable<
     }
   }
 
-  plain_lay_out(packed.columns, packed.defaults, stored, sets_by(labels))
+  plain_lay_out(compact.columns, compact.defaults, stored, sets_by(labels))
 }
 
 // Looks up every cell, and shares all the rows afresh, as packing would under the same defaults.
-fn shared_afresh(packed: CompactTable<Value>) -> CompactTable<Value> {
-  var stored = List.filled(packed.rows(), List<(Int, Value)>())
-  for row, default in packed.defaults {
-    for column in 0..packed.columns {
-      value = packed.get(row, column) else panic("the cell is in the table")
+fn shared_afresh(compact: CompactTable<Value>) -> CompactTable<Value> {
+  var stored = List.filled(compact.rows(), List<(Int, Value)>())
+  for row, default in compact.defaults {
+    for column in 0..compact.columns {
+      value = compact.get(row, column) else panic("the cell is in the table")
       if value.key != default.key { stored[row].push((column, value)) }
     }
   }
 
-  plain_lay_out(packed.columns, packed.defaults, stored, sets_by(stored.map(keys_of)))
+  plain_lay_out(compact.columns, compact.defaults, stored, sets_by(stored.map(keys_of)))
 }
 
-fn keys_in(packed: CompactTable<Value>) -> List<List<Int?>> {
-  List.filled_by(packed.rows(), row => {
-    List.filled_by(packed.columns, column => packed.get(row, column)?.key)
+fn keys_in(compact: CompactTable<Value>) -> List<List<Int?>> {
+  List.filled_by(compact.rows(), row => {
+    List.filled_by(compact.columns, column => compact.get(row, column)?.key)
   })
 }
 
-fn values_in(packed: CompactTable<Value>) -> List<List<Value?>> {
-  List.filled_by(packed.rows(), row => {
-    List<Value?>.filled_by(packed.columns, column => packed.get(row, column))
+fn values_in(compact: CompactTable<Value>) -> List<List<Value?>> {
+  List.filled_by(compact.rows(), row => {
+    List<Value?>.filled_by(compact.columns, column => compact.get(row, column))
   })
 }
 
@@ -91,45 +91,49 @@ fn damaged_table(rows: Size, columns: Size, edit rng: random.Rng) -> CompactTabl
   }
 }
 
-fn change(edit packed: CompactTable<Value>, cell: Cell<Value>) {
-  change_cell(edit packed, cell.row, cell.column, cell.value, blank, (a, b) => a.key == b.key)
+fn change(edit compact: CompactTable<Value>, cell: Cell<Value>) {
+  change_cell(edit compact, cell.row, cell.column, cell.value, blank, (a, b) => a.key == b.key)
 }
 
 // Makes a run of random changes, some of them just outside the table.
-fn check_changes(take packed: CompactTable<Value>, edit rng: random.Rng, is_damaged: Bool = false) {
-  var keys = keys_in(packed)
+fn check_changes(
+  take compact: CompactTable<Value>,
+  edit rng: random.Rng,
+  is_damaged: Bool = false,
+) {
+  var keys = keys_in(compact)
   for step in 0..30 {
-    row = rng.below(packed.rows() + 2) - 1
-    column = rng.below(packed.columns + 2) - 1
+    row = rng.below(compact.rows() + 2) - 1
+    column = rng.below(compact.columns + 2) - 1
     cell = Cell { row, column, value: Value { key: rng.below(6), origin: -2 - step } }
-    before = copy packed
-    if 0 <= row < packed.rows() and 0 <= column < packed.columns {
-      change(edit packed, cell)
+    before = copy compact
+    if 0 <= row < compact.rows() and 0 <= column < compact.columns {
+      change(edit compact, cell)
       keys[row][column] = cell.value.key
-      expect packed == plain_change(before, cell)
-      expect is_damaged or packed == shared_afresh(packed)
+      expect compact == plain_change(before, cell)
+      expect is_damaged or compact == shared_afresh(compact)
     } else {
-      expect change(edit packed, cell) fails :outside(Position { row, column })
-      expect packed == before
+      expect change(edit compact, cell) fails :outside(Position { row, column })
+      expect compact == before
     }
 
-    expect keys_in(packed) == keys
+    expect keys_in(compact) == keys
   }
 
-  expect json.try_decode<CompactTable<Value>>(json.encode(packed)) == packed
-  expect bytes.try_decode<CompactTable<Value>>(bytes.encode(packed)) == packed
+  expect json.try_decode<CompactTable<Value>>(json.encode(compact)) == compact
+  expect bytes.try_decode<CompactTable<Value>>(bytes.encode(compact)) == compact
 }
 
 test "random changes to a compact table" (rows: RowCount, columns: FewColumns, seed: u32) {
   var rng = random.new(seed)
   grid = grid_of(random_keys(rows, columns, edit rng), columns, [1, 2])
-  check_changes(grid.packed(grid.cells(edit rng)), edit rng)
+  check_changes(grid.compact(grid.cells(edit rng)), edit rng)
 }
 
 test "changes to a compact table of hundreds of rows" {
   var rng = random.new(1)
   grid = grid_of(random_keys(200, 20, edit rng), 20, [1, 2])
-  check_changes(grid.packed(grid.cells(edit rng)), edit rng)
+  check_changes(grid.compact(grid.cells(edit rng)), edit rng)
 }
 
 test "random changes to a damaged table" (rows: RowCount, columns: FewColumns, seed: u32) {
@@ -142,15 +146,15 @@ test "no test makes a change alter another row" (rows: RowCount, columns: FewCol
   if rows == 0 or columns == 0 { return }
   var rng = random.new(seed)
   grid = grid_of(random_keys(rows, columns, edit rng), columns, [1, 2])
-  var packed = each(grid.packed(grid.cells(edit rng)), damaged_table(rows, columns, edit rng))
+  var compact = each(grid.compact(grid.cells(edit rng)), damaged_table(rows, columns, edit rng))
   for step in 0..30 {
     answers = List.filled_by(36, _ => rng.below(2) == 0)
     (row, column) = (rng.below(rows), rng.below(columns))
     value = Value { key: rng.below(6), origin: -2 - step }
-    var expected = values_in(packed)
-    change_cell(edit packed, row, column, value, blank, (a, b) => answers[a.key * 6 + b.key])
+    var expected = values_in(compact)
+    change_cell(edit compact, row, column, value, blank, (a, b) => answers[a.key * 6 + b.key])
 
-    found = values_in(packed)
+    found = values_in(compact)
     expected[row] = found[row]
     expect found == expected
   }

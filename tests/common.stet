@@ -14,6 +14,6 @@ pub fn cells_in(lines: [Str]) -> List<Cell<Text>> {
   cells
 }
 
-pub fn slots_used<T: Owned>(packed: CompactTable<T>) -> Int {
-  packed.slot_sets.count(set => set != no_owner)
+pub fn slots_used<T: Owned>(compact: CompactTable<T>) -> Int {
+  compact.slot_sets.count(set => set != no_owner)
 }

@@ -8,10 +8,10 @@ import ./actions { lines_of, pack_actions, pack_ignoring_case, pack_lines, slots
 import ./common { cells_in }
 
 test "reductions spread into the unlisted cells, and shifts don't" {
-  packed = pack_lines(["s1 r1 . r1 .", ". . r2 . .", ". s2 . s2 .", ". . . . ."])
-  expect lines_of(packed) == ["s1 r1 r1 r1 r1", "r2 r2 r2 r2 r2", "e s2 e s2 e", "e e e e e"]
-  expect slots_of(packed) == "s2 s1 s2"
-  expect packed.get(4, 0) is none and packed.get(-1, 0) is none and packed.get(0, 5) is none
+  compact = pack_lines(["s1 r1 . r1 .", ". . r2 . .", ". s2 . s2 .", ". . . . ."])
+  expect lines_of(compact) == ["s1 r1 r1 r1 r1", "r2 r2 r2 r2 r2", "e s2 e s2 e", "e e e e e"]
+  expect slots_of(compact) == "s2 s1 s2"
+  expect compact.get(4, 0) is none and compact.get(-1, 0) is none and compact.get(0, 5) is none
 }
 
 test "a listed blank is kept, and the blank wins a tie" {
@@ -21,8 +21,8 @@ test "a listed blank is kept, and the blank wins a tie" {
     ("r1 e . . .", "r1 e e e e", "r1"),
   )
 
-  packed = pack_lines([listed])
-  expect lines_of(packed) == [found] and slots_of(packed) == slots
+  compact = pack_lines([listed])
+  expect lines_of(compact) == [found] and slots_of(compact) == slots
 }
 
 test "the leftmost value wins any other tie" {
@@ -32,39 +32,41 @@ test "the leftmost value wins any other tie" {
     ("r1 s1 s1 s1 . .", "r1", "r1 s1 s1 s1 r1 r1", "s1 s1 s1"),
   )
 
-  packed = pack_lines([listed])
-  expect packed.defaults == [default] and lines_of(packed) == [found] and slots_of(packed) == slots
+  compact = pack_lines([listed])
+  expect compact.defaults == [default]
+    and lines_of(compact) == [found]
+    and slots_of(compact) == slots
 }
 
 test "rows with the same entries share their slots, even if their defaults differ" {
   cells = cells_in(["s1 . s2 r1", "s1 r2 s2 .", "s1 . s2 .", "s1 . s3 .", ". s1 . s2"])
   found: List<Text> = ["s1 r1 s2 r1", "s1 r2 s2 r2", "s1 e s2 e", "s1 e s3 e", "e s1 e s2"]
-  packed = pack_actions(5, 4, cells)
-  expect lines_of(packed) == found
-  expect packed.row_sets == [0, 0, 0, 3, 4] and slots_of(packed) == "s1 s1 s2 s3 s1 _ s2"
+  compact = pack_actions(5, 4, cells)
+  expect lines_of(compact) == found
+  expect compact.row_sets == [0, 0, 0, 3, 4] and slots_of(compact) == "s1 s1 s2 s3 s1 _ s2"
   expect pack(5, 4, cells, "e", (a, b) => a == b).values.size == 14
-  expect pack_actions(5, 4, cells.reversed()) == packed
+  expect pack_actions(5, 4, cells.reversed()) == compact
 
-  expect lines_of(json.decode<CompactTable<Text>>(json.encode(packed))) == found
-  expect bytes.try_decode<CompactTable<Text>>(bytes.encode(packed)) == packed
+  expect lines_of(json.decode<CompactTable<Text>>(json.encode(compact))) == found
+  expect bytes.try_decode<CompactTable<Text>>(bytes.encode(compact)) == compact
 }
 
 test "if nothing may spread, sharing is the only saving" {
   cells = cells_in(["s1 . r1 .", "s1 . r1 .", ". r2 r2 r2"])
-  packed = pack_compact(3, 4, cells, "e", (a, b) => a == b, _ => false)
-  expect lines_of(packed) == ["s1 e r1 e", "s1 e r1 e", "e r2 r2 r2"]
-  expect slots_of(packed) == "s1 e r1"
+  compact = pack_compact(3, 4, cells, "e", (a, b) => a == b, _ => false)
+  expect lines_of(compact) == ["s1 e r1 e", "s1 e r1 e", "e r2 r2 r2"]
+  expect slots_of(compact) == "s1 e r1"
   expect pack(3, 4, cells, "e", (a, b) => a == b).values.size == 5
 }
 
 test "the topmost of the rows that share supplies the values" {
-  packed = pack_ignoring_case([". s1 . .", ". S1 . r1"])
-  expect slots_of(packed) == "s1" and lines_of(packed) == ["e s1 e e", "r1 s1 r1 r1"]
+  compact = pack_ignoring_case([". s1 . .", ". S1 . r1"])
+  expect slots_of(compact) == "s1" and lines_of(compact) == ["e s1 e e", "r1 s1 r1 r1"]
 }
 
 test "a value that's equal to the blank counts as a listed blank" {
-  packed = pack_ignoring_case(["r1 E . .", "r1 R1 E .", "s1 s1 s1 E"])
-  expect lines_of(packed) == ["r1 e e e", "r1 r1 E r1", "s1 s1 s1 e"]
+  compact = pack_ignoring_case(["r1 E . .", "r1 R1 E .", "s1 s1 s1 E"])
+  expect lines_of(compact) == ["r1 e e e", "r1 r1 E r1", "s1 s1 s1 e"]
 }
 
 test "faults are reported as they are for an ordinary table" {
@@ -109,16 +111,16 @@ test "a compact table's bytes are those that an earlier version saved, and still
 
 test "a compact table with no cells has no slots" {
   (rows, columns) = each((0, 0), (0, 3), (3, 0), (3, 3))
-  packed = pack_actions(rows, columns, [])
-  expect packed.rows() == rows and packed.columns == columns and packed.values.is_empty()
+  compact = pack_actions(rows, columns, [])
+  expect compact.rows() == rows and compact.columns == columns and compact.values.is_empty()
 }
 
 test "a value spreads across the widest row at no cost" {
   last = (1 << 56) - 1
   var cells = cells_in([". r1"])
   cells.push(Cell { row: 0, column: last, value: "s1" })
-  packed = pack_actions(1, last + 1, cells)
-  expect slots_of(packed) == "s1" and packed.get(0, last) == "s1" and packed.get(0, 0) == "r1"
+  compact = pack_actions(1, last + 1, cells)
+  expect slots_of(compact) == "s1" and compact.get(0, last) == "s1" and compact.get(0, 0) == "r1"
 }
 
 test "a parser's table of 210,000 cells takes 1,000 slots" {
@@ -128,10 +130,10 @@ test "a parser's table of 210,000 cells takes 1,000 slots" {
     for column in 540..550 { cells.push(Cell { row, column, value: "r{row}" }) }
   }
 
-  packed = pack_actions(7_000, 550, cells)
-  expect cells.size == 210_000 and packed.values.size == 1_000
-  expect not packed.slot_sets.has(no_owner)
-  expect packed.get(6_999, 1) == "r6999" and packed.get(6_999, 190) == "s49"
+  compact = pack_actions(7_000, 550, cells)
+  expect cells.size == 210_000 and compact.values.size == 1_000
+  expect not compact.slot_sets.has(no_owner)
+  expect compact.get(6_999, 1) == "r6999" and compact.get(6_999, 190) == "s49"
 }
 
 const embedded: CompactTable<Text> = pack_lines(["s1 r1 .", "s1 . ."])

@@ -7,16 +7,16 @@ import ./plain_compact { Grid, grid_of, plain_pack, random_keys }
 
 fn check(grid: Grid, edit rng: random.Rng) {
   cells = grid.cells(edit rng)
-  packed = grid.packed(cells)
+  compact = grid.compact(cells)
 
   // The plain packer never sees the list of cells, so this also shows that their order is ignored.
-  expect packed == plain_pack(grid)
+  expect compact == plain_pack(grid)
 
   ordinary = pack(grid.rows.size, grid.columns, cells, blank, (a, b) => a.key == b.key)
   for row, line in grid.rows {
-    alone = grid.packed(cells.filter(cell => cell.row == row))
+    alone = grid.compact(cells.filter(cell => cell.row == row))
     for column, listed in line {
-      found = packed.get(row, column) else panic("the cell is in the table")
+      found = compact.get(row, column) else panic("the cell is in the table")
       expect if listed is some(value) {
         found.key == value.key
       } else {
@@ -57,5 +57,5 @@ test "of a cell's equal values, a compact table uses the first that's listed" (s
   grid = grid_of(random_keys(6, 12, edit rng), 12, [1, 2])
   firsts = grid.cells(edit rng)
   repeats = firsts.map(cell => Cell { ..cell, value: Value { ..cell.value, origin: -2 } })
-  expect grid.packed(firsts + repeats) == plain_pack(grid)
+  expect grid.compact(firsts + repeats) == plain_pack(grid)
 }

@@ -24,7 +24,7 @@ pub fn Grid.cells(self, edit rng: random.Rng) -> List<Cell<Value>> {
   cells
 }
 
-pub fn Grid.packed(self, cells: [Cell<Value>]) -> CompactTable<Value> {
+pub fn Grid.compact(self, cells: [Cell<Value>]) -> CompactTable<Value> {
   pack_compact(@rows.size, @columns, cells, blank, (a, b) => a.key == b.key, a => @may_spread(a))
 }
 
