@@ -40,44 +40,44 @@ internal fn Row.put<T: Owned + Copy>(
 
 // Chooses a default for each of the rows.
 internal fn with_defaults<T: Owned + Copy>(
-  take filled_rows: List<List<Entry<T>>>,
+  take listed_rows: List<List<Entry<T>>>,
   columns: Size,
   blank: T,
   equal: pure fn(T, T) -> Bool,
 ) -> List<Row<T>> {
-  proved require every filled in filled_rows {
-    is_ordered(filled) and every entry in filled { entry.column < columns }
+  proved require every listed in listed_rows {
+    is_ordered(listed) and every entry in listed { entry.column < columns }
   }
 
-  claim result.size == old filled_rows.size
+  claim result.size == old listed_rows.size
   claim every row in result { row.is_valid(columns) }
   claim if is_equivalence(equal) {
     every row in result { row.has_best_default(columns, equal) }
   }
 
   claim if is_consistent(equal) {
-    every row, filled in old filled_rows {
-      every entry in filled { result[row].has_cell(entry.column, entry.value, equal) }
+    every row, listed in old listed_rows {
+      every entry in listed { result[row].has_cell(entry.column, entry.value, equal) }
     }
   }
 
-  claim every row, filled in old filled_rows {
+  claim every row, listed in old listed_rows {
     every column in 0..columns {
-      has_column(filled, column) or result[row].has_cell(column, blank, equal)
+      has_column(listed, column) or result[row].has_cell(column, blank, equal)
     }
   }
 
   // Each row depends on nothing but its own cells.
-  claim every row, filled in old filled_rows {
-    with_default(filled, columns, blank, equal) returns _
-      and identical(result[row], with_default(filled, columns, blank, equal))
+  claim every row, listed in old listed_rows {
+    with_default(listed, columns, blank, equal) returns _
+      and identical(result[row], with_default(listed, columns, blank, equal))
   }
 
   var reduced = List<Row<T>>()
-  for row, filled in take filled_rows {
+  for row, listed in take listed_rows {
     invariant reduced.size == row
 
-    reduced.push(with_default(filled, columns, blank, equal))
+    reduced.push(with_default(listed, columns, blank, equal))
   }
 
   reduced
@@ -85,42 +85,43 @@ internal fn with_defaults<T: Owned + Copy>(
 
 // Makes a row's commonest value its default. The blank wins a tie, and otherwise the leftmost does.
 internal fn with_default<T: Owned + Copy>(
-  take filled: List<Entry<T>>,
+  take listed: List<Entry<T>>,
   columns: Size,
   blank: T,
   equal: pure fn(T, T) -> Bool,
 ) -> Row<T> {
-  proved require is_ordered(filled), every entry in filled { entry.column < columns }
+  proved require is_ordered(listed), every entry in listed { entry.column < columns }
   claim never panics
   claim result.is_valid(columns)
   claim if is_consistent(equal) {
-    every entry in old filled { result.has_cell(entry.column, entry.value, equal) }
+    every entry in old listed { result.has_cell(entry.column, entry.value, equal) }
   }
 
   claim every column in 0..columns {
-    has_column(old filled, column) or result.has_cell(column, blank, equal)
+    has_column(old listed, column) or result.has_cell(column, blank, equal)
   }
 
   claim if is_equivalence(equal) { result.has_best_default(columns, equal) }
 
-  // A cell that's filled with the blank has to pack like one that was left out.
-  filled.retain(entry => not equal(entry.value, blank))
+  // A cell that's listed as the blank has to pack like one that was left out.
+  var non_blank = listed
+  non_blank.retain(entry => not equal(entry.value, blank))
 
-  winner = commonest(filled, columns - filled.size, equal)
-    else return Row { default: blank, entries: filled }
+  winner = commonest(non_blank, columns - non_blank.size, equal)
+    else return Row { default: blank, entries: non_blank }
 
-  // The blanks now need entries too. Over half of the row is filled, so it's cheap to write it out.
-  cells = written_out(filled, columns, blank)
-  prove if is_equivalence(equal) { is_commonest(cells, filled[winner].value, equal) } by {
-    count_cells(cells, filled, blank, filled[winner].value, equal)
+  // The blanks now need entries too. Over half of the row is listed, so it's cheap to write it out.
+  cells = written_out(non_blank, columns, blank)
+  prove if is_equivalence(equal) { is_commonest(cells, non_blank[winner].value, equal) } by {
+    count_cells(cells, non_blank, blank, non_blank[winner].value, equal)
     prove every value in cells {
-      times_in(cells, value, equal) <= times_in(cells, filled[winner].value, equal)
+      times_in(cells, value, equal) <= times_in(cells, non_blank[winner].value, equal)
     } by {
-      count_cells(cells, filled, blank, value, equal)
+      count_cells(cells, non_blank, blank, value, equal)
     }
   }
 
-  all_but(cells, filled[winner].value, equal)
+  all_but(cells, non_blank[winner].value, equal)
 }
 
 // Chooses a default for a row of a compact table, whose unlisted cells read as the default if that
@@ -163,9 +164,9 @@ internal fn with_compact_default<T: Owned + Copy>(
 
   // The blank and the values that may spread all cover the unlisted cells, so the best of them is
   // the one that's listed most.
-  filled = listed.filter(entry => not equal(entry.value, blank))
-  spreading = filled.filter(entry => may_spread(entry.value))
-  (default, first_column) = match commonest(spreading, listed.size - filled.size, equal) {
+  non_blank = listed.filter(entry => not equal(entry.value, blank))
+  spreading = non_blank.filter(entry => may_spread(entry.value))
+  (default, first_column) = match commonest(spreading, listed.size - non_blank.size, equal) {
     some(at) => (spreading[at].value, Int(spreading[at].column))
     none => (blank, -1)
   }
@@ -180,7 +181,7 @@ internal fn with_compact_default<T: Owned + Copy>(
   }
 
   prove if is_lawful {
-    filled.size == listed.size - entries_with(listed, blank, equal)
+    non_blank.size == listed.size - entries_with(listed, blank, equal)
   } by {
     count_others(listed, blank, equal)
   }
@@ -190,7 +191,7 @@ internal fn with_compact_default<T: Owned + Copy>(
       if equal(entry.value, blank) {
         entries_with(listed, entry.value, equal) == entries_with(listed, blank, equal)
       } else {
-        entries_with(listed, entry.value, equal) == entries_with(filled, entry.value, equal)
+        entries_with(listed, entry.value, equal) == entries_with(non_blank, entry.value, equal)
       }
     }
   } by {
@@ -203,10 +204,10 @@ internal fn with_compact_default<T: Owned + Copy>(
       entries_with(spreading, entry.value, equal) == entries_with(listed, entry.value, equal)
     }
   } by {
-    count_filtered(filled, each => may_spread(each.value), entry.value, equal)
+    count_filtered(non_blank, each => may_spread(each.value), entry.value, equal)
   }
 
-  prove if is_lawful { covering.entries.size <= filled.size }
+  prove if is_lawful { covering.entries.size <= non_blank.size }
   prove every entry in listed {
     if is_lawful and (may_spread(entry.value) or equal(entry.value, blank)) {
       covering.entries.size <= listed.size - entries_with(listed, entry.value, equal)
@@ -215,22 +216,22 @@ internal fn with_compact_default<T: Owned + Copy>(
 
   // Any other value has to be listed in as many cells as that one covers. At least half of the row
   // is then listed, so it's cheap to write it out.
-  fixed = filled.filter(entry => not may_spread(entry.value))
+  fixed = non_blank.filter(entry => not may_spread(entry.value))
   prove every entry in fixed {
     if is_lawful {
       entries_with(fixed, entry.value, equal) == entries_with(listed, entry.value, equal)
     }
   } by {
-    count_filtered(filled, each => not may_spread(each.value), entry.value, equal)
+    count_filtered(non_blank, each => not may_spread(each.value), entry.value, equal)
   }
 
   at = commonest(fixed, columns - covering.entries.size - 1, equal) else return covering
-  cells = written_out(filled, columns, blank)
+  cells = written_out(non_blank, columns, blank)
   rival = all_but(cells, fixed[at].value, equal)
   prove if is_lawful {
     rival.entries.size == columns - entries_with(fixed, fixed[at].value, equal)
   } by {
-    count_cells(cells, filled, blank, fixed[at].value, equal)
+    count_cells(cells, non_blank, blank, fixed[at].value, equal)
   }
 
   is_better = rival.entries.size < covering.entries.size
@@ -239,16 +240,16 @@ internal fn with_compact_default<T: Owned + Copy>(
   if is_better { rival } else { covering }
 }
 
-fn written_out<T: Owned + Copy>(filled: [Entry<T>], columns: Size, blank: T) -> List<T> {
-  proved require is_ordered(filled), every entry in filled { entry.column < columns }
+fn written_out<T: Owned + Copy>(entries: [Entry<T>], columns: Size, blank: T) -> List<T> {
+  proved require is_ordered(entries), every entry in entries { entry.column < columns }
   claim result.size == columns
-  claim every entry in filled { identical(result[entry.column], entry.value) }
+  claim every entry in entries { identical(result[entry.column], entry.value) }
   claim every column in 0..columns {
-    has_column(filled, column) or identical(result[column], blank)
+    has_column(entries, column) or identical(result[column], blank)
   }
 
   var cells = List.filled(columns, blank)
-  for entry in filled { cells[entry.column] = entry.value }
+  for entry in entries { cells[entry.column] = entry.value }
   cells
 }
 

@@ -26,7 +26,7 @@ fn drawn(row: Row<u8>, columns: Size) -> (Text, Text) {
   ("{Char(row.default)}", stored.utf8_lossy())
 }
 
-test "a row that's mostly blank stores what's filled" {
+test "a row that's mostly blank stores what's listed" {
   expect split(" a  b") == (".", "_a__b")
   expect split("   ") == (".", "___")
   expect split("") == (".", "")
@@ -58,8 +58,8 @@ test "a value that has most of the entries still has to beat the blanks" {
 
 test "a long row that's mostly one value doesn't take quadratic time" {
   // Comparing each value with each distinct one would take billions of steps.
-  filled = List.filled_by(500_000, column => Entry { column, value: min(column, 200_000) })
-  row = with_default(filled, 500_000, -1, (a, b) => a == b)
+  listed = List.filled_by(500_000, column => Entry { column, value: min(column, 200_000) })
+  row = with_default(listed, 500_000, -1, (a, b) => a == b)
   expect row.default == 200_000 and row.entries.size == 200_000
 }
 

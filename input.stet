@@ -2,7 +2,7 @@
 
 import ./packed { max_rows }
 
-// A filled cell. Rows and columns count from 0.
+// A listed cell. Rows and columns count from 0.
 pub data Cell<T: Owned> { row: Int, column: Int, value: T }
 
 // A cell whose row is known from the list that it's in.
@@ -25,7 +25,7 @@ pub PackError is Shown {
   }
 }
 
-// Returns each row's filled cells from left to right, with one entry for each.
+// Returns each row's listed cells from left to right, with one entry for each.
 pub fn into_rows<T: Owned + Copy>(
   rows: Int,
   columns: Int,
@@ -190,7 +190,8 @@ pub spec fn Cell.is_inside(self, rows: Int, columns: Int) -> Bool {
 
 pub spec fn Cell.is_at(self, row: Int, column: Int) -> Bool { @row == row and @column == column }
 
-pub spec fn is_filled<T: Owned>(cells: [Cell<T>], row: Int, column: Int) -> Bool {
+// A cell that's listed as the blank counts.
+pub spec fn is_listed<T: Owned>(cells: [Cell<T>], row: Int, column: Int) -> Bool {
   any cell in cells { cell.is_at(row, column) }
 }
 

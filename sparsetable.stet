@@ -11,7 +11,7 @@ pub module
 import ./compact { has_slot, share_slots }
 import ./defaults { is_commonest }
 import ./input {
-  are_dimensions, has_conflict, has_stray, is_consistent, is_equivalence, is_filled, stands_for,
+  are_dimensions, has_conflict, has_stray, is_consistent, is_equivalence, is_listed, stands_for,
 }
 import ./packed
 import ./placement { can_move_left, cells_of }
@@ -44,7 +44,7 @@ pub fn pack<T: Owned + Copy>(
   claim terminates
   claim if succeeds { result.rows() == rows and result.columns == columns }
 
-  // Each filled cell reads back, and each of the others reads as the blank.
+  // Each listed cell reads back, and each of the others reads as the blank.
   claim if succeeds and is_consistent(equal) {
     every cell in cells {
       result.get(cell.row, cell.column) is some(found) and stands_for(found, cell.value, equal)
@@ -54,7 +54,7 @@ pub fn pack<T: Owned + Copy>(
   claim if succeeds {
     every row in 0..rows {
       every column in 0..columns {
-        is_filled(cells, row, column)
+        is_listed(cells, row, column)
           or (result.get(row, column) is some(found) and stands_for(found, blank, equal))
       }
     }
@@ -110,8 +110,8 @@ pub fn pack<T: Owned + Copy>(
   claim if fails :outside(at) { has_stray(cells, at, rows, columns) }
   claim if fails :conflict(at) { has_conflict(cells, at, equal) }
 
-  filled_rows = input.into_rows(rows, columns, cells, equal)
-  reduced = defaults.with_defaults(filled_rows, columns, blank, equal)
+  listed_rows = input.into_rows(rows, columns, cells, equal)
+  reduced = defaults.with_defaults(listed_rows, columns, blank, equal)
   offsets = placement.choose_offsets(reduced, proof_only(columns))
   laid_out = placement.lay_out(reduced, offsets, columns, blank)
   prove every slot, owner in laid_out.owners {
@@ -161,7 +161,7 @@ pub fn pack_compact<T: Owned + Copy>(
   claim if succeeds and is_equivalence(equal) {
     every row in 0..rows {
       every column in 0..columns {
-        is_filled(cells, row, column)
+        is_listed(cells, row, column)
           or (result.get(row, column) is some(found)
             and if may_spread(result.defaults[row]) {
               identical(found, result.defaults[row])
@@ -221,7 +221,7 @@ pub fn pack_compact<T: Owned + Copy>(
   // Without this, the proof about unlisted cells is near the prover's limit.
   prove every row in 0..rows {
     every column in 0..columns {
-      is_filled(cells, row, column)
+      is_listed(cells, row, column)
         or if may_spread(reduced[row].default) {
           not input.has_column(reduced[row].entries, column)
         } else {

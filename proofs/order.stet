@@ -12,14 +12,14 @@ pub spec fn are_same_table<T: Owned>(
   blank: T,
   equal: pure fn(T, T) -> Bool,
 ) -> Bool {
-  is_listed_in(a, b, blank, equal) and is_listed_in(b, a, blank, equal) and every x in a {
+  non_blanks_are_in(a, b, blank, equal) and non_blanks_are_in(b, a, blank, equal) and every x in a {
     every y in a {
       if y.is_at(x.row, x.column) { equal(x.value, blank) or identical(x.value, y.value) }
     }
   }
 }
 
-spec fn is_listed_in<T: Owned>(
+spec fn non_blanks_are_in<T: Owned>(
   cells: [Cell<T>],
   others: [Cell<T>],
   blank: T,
@@ -49,9 +49,9 @@ pub proof fn same_table_packs_alike<T: Owned + Copy>(
   if into_rows(rows, columns, a, equal) returns rows_a
       and into_rows(rows, columns, b, equal) returns rows_b {
     prove every row in 0..rows {
-      identical(not_blank(rows_a[row], blank, equal), not_blank(rows_b[row], blank, equal))
+      identical(non_blank(rows_a[row], blank, equal), non_blank(rows_b[row], blank, equal))
     } by {
-      same_entries(rows_a[row], rows_b[row], blank, equal)
+      non_blanks_line_up(rows_a[row], rows_b[row], blank, equal)
     }
 
     prove every row in 0..rows {
@@ -128,7 +128,7 @@ pub proof fn same_cells_pack_compactly_alike<T: Owned + Copy>(
   }
 }
 
-spec fn not_blank<T: Owned>(
+spec fn non_blank<T: Owned>(
   entries: [Entry<T>],
   blank: T,
   equal: pure fn(T, T) -> Bool,
@@ -136,7 +136,8 @@ spec fn not_blank<T: Owned>(
   entries.filter(entry => not equal(entry.value, blank))
 }
 
-proof fn same_entries<T: Owned>(
+// Rows that have the same entries apart from their blanks have them in the same order.
+proof fn non_blanks_line_up<T: Owned>(
   a: [Entry<T>],
   b: [Entry<T>],
   blank: T,
@@ -151,11 +152,11 @@ proof fn same_entries<T: Owned>(
     equal(y.value, blank) or any x in a { identical(x, y) }
   }
 
-  claim identical(not_blank(a, blank, equal), not_blank(b, blank, equal))
+  claim identical(non_blank(a, blank, equal), non_blank(b, blank, equal))
 
   same_members_sorted(
-    not_blank(a, blank, equal),
-    not_blank(b, blank, equal),
+    non_blank(a, blank, equal),
+    non_blank(b, blank, equal),
     (x, y) => x.column < y.column,
   )
 }

@@ -30,7 +30,7 @@ test "a slot that no row uses holds the blank" {
   expect packed.owners == [0, sparsetable.no_owner, 0] and packed.values == ["a", ".", "b"]
 }
 
-test "a table with no filled cells has no slots" {
+test "a table with no listed cells has no slots" {
   (rows, columns) = each((0, 0), (0, 3), (3, 0), (3, 3))
   packed = pack(rows, columns, [], 7, (a, b) => a == b)
   expect packed.rows() == rows and packed.columns == columns and packed.values.is_empty()
