@@ -9,35 +9,6 @@ import ./input {
 // A row holds its default in every column that has no entry. The entries go from left to right.
 pub data Row<T: Owned> { default: T, entries: List<Entry<T>> }
 
-// Gives a column a new value, which only has an entry if it isn't equal to the default.
-internal fn Row.put<T: Owned + Copy>(
-  edit self,
-  column: Size,
-  value: T,
-  equal: pure fn(T, T) -> Bool,
-) {
-  proved require is_ordered(@entries)
-  claim never panics
-  claim is_ordered(@entries) and identical(@default, old @default)
-  claim has_column(@entries, column) == not equal(value, @default)
-  claim every entry in old @entries {
-    entry.column == column or any kept in @entries { identical(kept, entry) }
-  }
-
-  claim every entry in @entries {
-    if entry.column == column {
-      identical(entry.value, value)
-    } else {
-      any source in old @entries { identical(source, entry) }
-    }
-  }
-
-  @entries.retain(entry => entry.column != column)
-  if equal(value, @default) { return }
-  at = @entries.partition_point(entry => entry.column < column)
-  @entries.insert(at, Entry { column, value })
-}
-
 // Chooses a default for each of the rows.
 internal fn with_defaults<T: Owned + Copy>(
   take listed_rows: List<List<Entry<T>>>,

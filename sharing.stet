@@ -72,66 +72,6 @@ internal fn lay_out_shared<T: Owned + Copy>(
   laid_out
 }
 
-// Has a row that's in a set by itself join the topmost other row that has equal entries, if there
-// is one. That row supplies the values, wherever it is, so that no other row's cells change.
-internal fn join_alike<T: Owned + Copy>(
-  edit rows: List<Row<T>>,
-  edit tops: List<Size>,
-  row: Size,
-  equal: pure fn(T, T) -> Bool,
-) {
-  require tops.size == rows.size, row < rows.size
-  proved require are_tops(tops), every at, top in tops { (top == row) == (at == row) }
-  spec own = (old rows)[row].entries
-
-  claim never panics
-  claim rows.size == old rows.size and tops.size == old tops.size and are_tops(tops)
-  claim every at, was in old rows {
-    identical(rows[at].default, was.default)
-      and any source in old rows { identical(rows[at].entries, source.entries) }
-  }
-
-  // The other rows keep their very entries, and share as they did.
-  claim every at, was in old tops {
-    at == row or identical(rows[tops[at]].entries, (old rows)[was].entries)
-  }
-
-  claim every a in 0..tops.size {
-    every b in 0..tops.size {
-      if (old tops)[a] == (old tops)[b] { tops[a] == tops[b] }
-    }
-  }
-
-  claim identical(own, rows[tops[row]].entries)
-    or have_equal_entries(own, rows[tops[row]].entries, equal)
-  claim every at, was in old tops {
-    if at != row and have_equal_entries(own, (old rows)[was].entries, equal) {
-      any other in 0..=at { other != row and tops[other] == tops[row] }
-    }
-  }
-
-  for other in 0..rows.size {
-    if other == row or tops[other] != other { continue }
-    if are_alike(rows[row].entries, rows[other].entries, equal) {
-      rows[row].entries = rows[other].entries
-      tops = tops.map(top => if top == row or top == other { min(row, other) } else { top })
-      return
-    }
-  }
-}
-
-fn are_alike<T: Owned>(a: [Entry<T>], b: [Entry<T>], equal: pure fn(T, T) -> Bool) -> Bool {
-  claim never panics
-  claim result == have_equal_entries(a, b, equal)
-
-  if a.size != b.size { return false }
-  for at, entry in a {
-    if entry.column != b[at].column or not equal(entry.value, b[at].value) { return false }
-  }
-
-  true
-}
-
 // Places the entries of each row that's its own top, and has the other rows use their top's slots.
 internal fn lay_out_sets<T: Owned + Copy>(
   take rows: List<Row<T>>,
@@ -300,11 +240,6 @@ pub spec fn have_same_entries<T: Owned>(
         not equal(y, compact.defaults[b]) and equal(x, y)
       }
   }
-}
-
-// Whether each row's top is the topmost row that has that top.
-pub spec fn are_tops(tops: [Size]) -> Bool {
-  every row, top in tops { top <= row and tops[top] == top }
 }
 
 pub spec fn have_equal_entries<T: Owned>(

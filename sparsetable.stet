@@ -8,6 +8,7 @@
 
 pub module
 
+import ./changing
 import ./compact { has_slot, share_slots }
 import ./defaults { is_commonest }
 import ./input {
@@ -16,7 +17,6 @@ import ./input {
 import ./packed
 import ./placement { can_move_left, cells_of }
 import ./sharing { have_equal_slots, is_fully_shared }
-import ./unpacking
 
 pub type Cell<T: Owned> = input.Cell<T>
 pub type Table<T: Owned> = packed.Table<T>
@@ -343,19 +343,22 @@ pub fn change_cell<T: Owned + Copy>(
   if equal(value, current) { return }
 
   // The row may have to leave a set or join one, so its slots can't just be written over.
-  var tops = unpacking.tops_of(compact_table, row)
-  var rows = unpacking.rows_of(compact_table, tops)
-  rows[row].put(column, value, equal)
+  var tops = changing.tops_of(compact_table, row)
+  var rows = changing.rows_of(compact_table, tops)
+  changing.put(edit rows[row], column, value, equal)
   spec own = rows[row].entries
   prove every at, top in tops {
     at == row or compact.has_entries(before, at, rows[top].entries)
   }
 
-  sharing.join_alike(edit rows, edit tops, row, equal)
+  changing.join_alike(edit rows, edit tops, row, equal)
   spec sets = rows
   compact_table = sharing.lay_out_sets(rows, tops, compact_table.columns, blank)
   prove every at, top in tops { compact.has_entries(compact_table, at, sets[top].entries) }
-  prove every at in 0..before.rows() { at == row or sharing.keeps_slots(before, compact_table, at) }
+  prove every at in 0..before.rows() {
+    at == row or changing.keeps_slots(before, compact_table, at)
+  }
+
   prove every alike in 0..before.rows() {
     if alike != row
         and is_equivalence(equal)
@@ -377,6 +380,6 @@ pub fn change_cell<T: Owned + Copy>(
   prove if is_equivalence(equal) and is_fully_shared(before, equal) {
     is_fully_shared(compact_table, equal)
   } by {
-    sharing.stays_fully_shared(before, compact_table, row, equal)
+    changing.stays_fully_shared(before, compact_table, row, equal)
   }
 }
