@@ -5,12 +5,13 @@
 
 part proofs/changing
 
-import ./compact { CompactTable, has_entries, has_slot, share_slots }
+import ./compact { CompactTable }
 import ./defaults { Row }
 import ./input { Entry, has_column, is_equivalence, is_ordered }
 import ./packed { Offset, max_rows }
 import ./sharing {
-  has_no_slot_for_default, have_equal_entries, have_equal_slots, have_same_entries, is_fully_shared,
+  has_entries, has_no_slot_for_default, has_slot, have_equal_entries, have_equal_slots,
+  have_same_entries, is_fully_shared, share_slots,
 }
 
 // Returns, for each row, the topmost one that uses the same slots. Row `apart` is left by itself.

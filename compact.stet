@@ -2,7 +2,6 @@
 
 import bytes { Bytes }
 import json { Json }
-import ./input { Entry, has_column }
 import ./packed { Offset }
 
 // A table whose slots belong to sets of entries, each of which any number of rows may use. A set's
@@ -41,30 +40,4 @@ pub fn CompactTable.get(self, row: Int, column: Int) -> read T? {
   slot = @offsets[row] + column
   is_entry = 0 <= slot < @slot_sets.size and @slot_sets[slot] == @row_sets[row]
   if is_entry { @values[slot] } else { @defaults[row] }
-}
-
-// Whether a lookup of this cell finds a slot, and not the row's default.
-pub spec fn has_slot<T: Owned>(compact: CompactTable<T>, row: Int, column: Int) -> Bool {
-  0 <= row < compact.rows()
-    and 0 <= column < compact.columns
-    and 0 <= compact.offsets[row] + column < compact.slot_sets.size
-    and compact.slot_sets[compact.offsets[row] + column] == compact.row_sets[row]
-}
-
-pub spec fn share_slots<T: Owned>(compact: CompactTable<T>, a: Int, b: Int) -> Bool {
-  0 <= a < compact.rows()
-    and 0 <= b < compact.rows()
-    and compact.row_sets[a] == compact.row_sets[b]
-    and compact.offsets[a] == compact.offsets[b]
-}
-
-// Whether a row's slots hold exactly these entries.
-pub spec fn has_entries<T: Owned>(compact: CompactTable<T>, row: Int, entries: [Entry<T>]) -> Bool {
-  (every entry in entries {
-    has_slot(compact, row, entry.column)
-      and identical(compact.values[compact.offsets[row] + entry.column], entry.value)
-  })
-    and every column in 0..compact.columns {
-      not has_slot(compact, row, column) or has_column(entries, column)
-    }
 }

@@ -9,14 +9,15 @@
 pub module
 
 import ./changing
-import ./compact { has_slot, share_slots }
+import ./compact
 import ./defaults { is_commonest }
 import ./input {
   are_dimensions, has_conflict, has_stray, is_consistent, is_equivalence, is_listed, stands_for,
 }
 import ./packed
 import ./placement { can_move_left, cells_of }
-import ./sharing { have_equal_slots, is_fully_shared }
+import ./sets
+import ./sharing { has_slot, have_equal_slots, is_fully_shared, share_slots }
 
 pub type Cell<T: Owned> = input.Cell<T>
 pub type Table<T: Owned> = packed.Table<T>
@@ -230,7 +231,7 @@ pub fn pack_compact<T: Owned + Copy>(
     }
   }
 
-  sharing.lay_out_shared(reduced, columns, blank, equal)
+  sets.lay_out_shared(reduced, columns, blank, equal)
 }
 
 // Gives one cell of a compact table a new value, which doesn't spread. Every row keeps its default.
@@ -348,13 +349,13 @@ pub fn change_cell<T: Owned + Copy>(
   changing.put(edit rows[row], column, value, equal)
   spec own = rows[row].entries
   prove every at, top in tops {
-    at == row or compact.has_entries(before, at, rows[top].entries)
+    at == row or sharing.has_entries(before, at, rows[top].entries)
   }
 
   changing.join_alike(edit rows, edit tops, row, equal)
-  spec sets = rows
-  compact_table = sharing.lay_out_sets(rows, tops, compact_table.columns, blank)
-  prove every at, top in tops { compact.has_entries(compact_table, at, sets[top].entries) }
+  spec joined = rows
+  compact_table = sets.lay_out_sets(rows, tops, compact_table.columns, blank)
+  prove every at, top in tops { sharing.has_entries(compact_table, at, joined[top].entries) }
   prove every at in 0..before.rows() {
     at == row or changing.keeps_slots(before, compact_table, at)
   }
@@ -370,11 +371,11 @@ pub fn change_cell<T: Owned + Copy>(
       compact_table,
       row,
       alike,
-      sets[tops[row]].entries,
-      sets[tops[alike]].entries,
+      joined[tops[row]].entries,
+      joined[tops[alike]].entries,
       equal,
     )
-    prove sharing.have_equal_entries(own, sets[tops[alike]].entries, equal)
+    prove sharing.have_equal_entries(own, joined[tops[alike]].entries, equal)
   }
 
   prove if is_equivalence(equal) and is_fully_shared(before, equal) {

@@ -1,5 +1,3 @@
-import ./input { Entry }
-
 // Takes rows with a character for each entry, and "_" in the other columns. Case is ignored.
 fn topmost_in(pictures: [Str]) -> List<Size> {
   var rows = List<Row<u8>>()
