@@ -10,8 +10,8 @@ import ./defaults { Row }
 import ./input { Entry, has_column, is_equivalence, is_ordered }
 import ./packed { Offset, max_rows }
 import ./sharing {
-  has_entries, has_no_slot_for_default, has_slot, have_equal_entries, have_equal_slots,
-  have_same_entries, is_fully_shared, share_slots,
+  has_entries, has_no_slot_for_default, has_slot, entries_match, slots_match, is_fully_shared,
+  share_slots,
 }
 
 // Returns, for each row, the topmost one that uses the same slots. Row `apart` is left by itself.
@@ -170,9 +170,9 @@ internal fn join_alike<T: Owned + Copy>(
   }
 
   claim identical(own, rows[tops[row]].entries)
-    or have_equal_entries(own, rows[tops[row]].entries, equal)
+    or entries_match(own, rows[tops[row]].entries, equal)
   claim every at, was in old tops {
-    if at != row and have_equal_entries(own, (old rows)[was].entries, equal) {
+    if at != row and entries_match(own, (old rows)[was].entries, equal) {
       any other in 0..=at { other != row and tops[other] == tops[row] }
     }
   }
@@ -189,7 +189,7 @@ internal fn join_alike<T: Owned + Copy>(
 
 fn are_alike<T: Owned>(a: [Entry<T>], b: [Entry<T>], equal: pure fn(T, T) -> Bool) -> Bool {
   claim never panics
-  claim result == have_equal_entries(a, b, equal)
+  claim result == entries_match(a, b, equal)
 
   if a.size != b.size { return false }
   for at, entry in a {

@@ -5,10 +5,11 @@ part proofs/like_rows
 import ./defaults { Row }
 import ./input { Entry, is_equivalence }
 import ./packed { max_rows }
+import ./sharing { entries_match }
 
 // Values can't be hashed or sorted, and comparing every pair of rows in full would be slow. So the
-// rows that have the same columns form a tree. The key `(top, at)` leads to the rows that agree
-// with row `top` on their first `at` entries, and are each the topmost to have some other value
+// rows that have the same columns form a tree. The key `(top, at)` leads to the rows that match
+// row `top` in their first `at` entries, and are each the topmost to have some other value
 // next.
 type Forks = Map<(Size, Size), List<Size>>
 
@@ -19,7 +20,19 @@ internal fn topmost_alike<T: Owned>(rows: [Row<T>], equal: pure fn(T, T) -> Bool
   claim result.size == rows.size
   claim every row, top in result { top <= row and have_same_columns(rows, top, row) }
   claim if is_equivalence(equal) {
-    every row, top in result { is_top_for(rows, top, row, rows[row].entries.size, equal) }
+    every row, top in result {
+      entries_match(rows[top].entries, rows[row].entries, equal) and every above in 0..top {
+        not entries_match(rows[above].entries, rows[row].entries, equal)
+      }
+    }
+  }
+
+  claim if is_equivalence(equal) {
+    every a in 0..rows.size {
+      every b in 0..rows.size {
+        if entries_match(rows[a].entries, rows[b].entries, equal) { result[a] == result[b] }
+      }
+    }
   }
 
   var roots = Map<List<Size>, Size>(), forks: Forks = Map(), tops = List<Size>()
@@ -85,8 +98,10 @@ fn find_or_add<T: Owned>(
     edit others = forks.get_or_insert((top, at), [])
     top = others.first_where(other => equal(entry.value, rows[other].entries[at].value)) else {
       prove if is_tree { is_fork(rows, top, at, row, equal) } by {
-        prove every above in 0..row { not agree(rows, above, row, at + 1, equal) } by {
-          agreeing_row_has_fork(rows, top, at, row, above, equal)
+        prove every above in 0..row {
+          not first_entries_match(rows, above, row, at + 1, equal)
+        } by {
+          matching_row_has_fork(rows, top, at, row, above, equal)
         }
       }
 

@@ -5,11 +5,11 @@ part proofs/sets
 import ./compact { CompactTable }
 import ./defaults { Row }
 import ./input { has_column, is_equivalence }
-import ./like_rows { agree, topmost_alike }
+import ./like_rows { topmost_alike }
 import ./packed { max_rows, no_owner }
 import ./placement
 import ./sharing {
-  has_entries, have_same_entries, is_fully_shared, same_columns_line_up, share_slots,
+  entries_match, has_entries, is_fully_shared, slots_match_as_entries_do, share_slots, slots_match,
 }
 
 // Gives the rows that are alike one set of slots, which has the values of the topmost.
@@ -60,14 +60,6 @@ internal fn lay_out_shared<T: Owned + Copy>(
   claim result.values.size <= old rows.size * columns and result.slot_sets.last() != no_owner
 
   tops = topmost_alike(rows, equal)
-  prove if is_equivalence(equal) {
-    every a in 0..rows.size {
-      every b in 0..rows.size {
-        if agree(rows, a, b, rows[a].entries.size, equal) { tops[a] == tops[b] }
-      }
-    }
-  }
-
   laid_out = lay_out_sets(rows, tops, columns, blank)
   prove if is_equivalence(equal) and has_only_entries { is_fully_shared(laid_out, equal) } by {
     alike_rows_are_fully_shared(laid_out, old rows, tops, equal)

@@ -17,7 +17,7 @@ import ./input {
 import ./packed
 import ./placement { can_move_left, cells_of }
 import ./sets
-import ./sharing { has_slot, have_equal_slots, is_fully_shared, share_slots }
+import ./sharing { has_slot, slots_match, is_fully_shared, share_slots }
 
 pub type Cell<T: Owned> = input.Cell<T>
 pub type Table<T: Owned> = packed.Table<T>
@@ -297,7 +297,7 @@ pub fn change_cell<T: Owned + Copy>(
 
   claim if succeeds and not was_equal and is_equivalence(equal) {
     every alike in 0..before.rows() {
-      if alike != row and have_equal_slots(compact_table, row, alike, equal) {
+      if alike != row and slots_match(compact_table, row, alike, equal) {
         any other in 0..=alike { other != row and share_slots(compact_table, row, other) }
       }
     }
@@ -361,13 +361,11 @@ pub fn change_cell<T: Owned + Copy>(
   }
 
   prove every alike in 0..before.rows() {
-    if alike != row
-        and is_equivalence(equal)
-        and have_equal_slots(compact_table, row, alike, equal) {
+    if alike != row and is_equivalence(equal) and slots_match(compact_table, row, alike, equal) {
       any other in 0..=alike { other != row and share_slots(compact_table, row, other) }
     }
   } by {
-    sharing.equal_slots_have_equal_entries(
+    sharing.slots_match_as_entries_do(
       compact_table,
       row,
       alike,
@@ -375,7 +373,7 @@ pub fn change_cell<T: Owned + Copy>(
       joined[tops[alike]].entries,
       equal,
     )
-    prove sharing.have_equal_entries(own, joined[tops[alike]].entries, equal)
+    prove sharing.entries_match(own, joined[tops[alike]].entries, equal)
   }
 
   prove if is_equivalence(equal) and is_fully_shared(before, equal) {

@@ -25,7 +25,7 @@ pub proof fn stays_fully_shared<T: Owned>(
   }
 
   require every alike in 0..before.rows() {
-    if alike != row and have_equal_slots(after, row, alike, equal) {
+    if alike != row and slots_match(after, row, alike, equal) {
       any other in 0..=alike { other != row and share_slots(after, row, other) }
     }
   }
@@ -35,33 +35,13 @@ pub proof fn stays_fully_shared<T: Owned>(
   prove has_no_slot_for_default(after, equal)
   prove every a in 0..after.rows() {
     every b in 0..after.rows() {
-      have_same_entries(after, a, b, equal) == have_equal_slots(after, a, b, equal)
+      if a != row and b != row and slots_match(after, a, b, equal) { share_slots(after, a, b) }
     }
   } by {
-    entries_are_slots(after, a, b, equal)
-  }
-
-  prove every a in 0..after.rows() {
-    every b in 0..after.rows() {
-      if a != row and b != row and have_equal_slots(after, a, b, equal) { share_slots(after, a, b) }
-    }
-  } by {
-    prove have_equal_slots(before, a, b, equal)
+    prove slots_match(before, a, b, equal)
   }
 
   prove every b in 0..after.rows() {
-    if b != row and have_equal_slots(after, row, b, equal) { share_slots(after, row, b) }
+    if b != row and slots_match(after, row, b, equal) { share_slots(after, row, b) }
   }
-}
-
-// If no slot holds its row's default, a row's entries are just the cells that have slots.
-proof fn entries_are_slots<T: Owned>(
-  compact: CompactTable<T>,
-  a: Int,
-  b: Int,
-  equal: pure fn(T, T) -> Bool,
-) {
-  require is_equivalence(equal), has_no_slot_for_default(compact, equal)
-  require 0 <= a < compact.rows(), 0 <= b < compact.rows()
-  claim have_same_entries(compact, a, b, equal) == have_equal_slots(compact, a, b, equal)
 }

@@ -11,8 +11,9 @@ spec fn have_same_columns<T: Owned>(rows: [Row<T>], a: Int, b: Int) -> Bool {
     }
 }
 
-// Whether two rows have the same columns, and equal values in the first `count` of them.
-pub spec fn agree<T: Owned>(
+// This is `entries_match` part of the way down the tree. The rows have the same columns, and equal
+// values in the first `count` of them.
+spec fn first_entries_match<T: Owned>(
   rows: [Row<T>],
   a: Int,
   b: Int,
@@ -30,10 +31,10 @@ spec fn is_topmost<T: Owned>(
   count: Int,
   equal: pure fn(T, T) -> Bool,
 ) -> Bool {
-  every above in 0..row { not agree(rows, above, row, count, equal) }
+  every above in 0..row { not first_entries_match(rows, above, row, count, equal) }
 }
 
-// Whether `top` is the topmost row that agrees with `row` that far.
+// Whether `top` is the topmost row that matches `row` that far.
 spec fn is_top_for<T: Owned>(
   rows: [Row<T>],
   top: Int,
@@ -41,7 +42,7 @@ spec fn is_top_for<T: Owned>(
   count: Int,
   equal: pure fn(T, T) -> Bool,
 ) -> Bool {
-  agree(rows, top, row, count, equal) and is_topmost(rows, top, count, equal)
+  first_entries_match(rows, top, row, count, equal) and is_topmost(rows, top, count, equal)
 }
 
 // Whether `row` is the first to part from `top` with its value at this entry.
@@ -88,7 +89,7 @@ spec fn are_complete<T: Owned>(
 }
 
 // If `row` parts from `top` at this entry, and another goes the same way, there's a fork for that.
-proof fn agreeing_row_has_fork<T: Owned>(
+proof fn matching_row_has_fork<T: Owned>(
   rows: [Row<T>],
   top: Int,
   at: Int,
@@ -99,7 +100,7 @@ proof fn agreeing_row_has_fork<T: Owned>(
   require is_equivalence(equal), at >= 0, other >= 0, is_top_for(rows, top, row, at, equal)
   require at < rows[row].entries.size,
     not equal(rows[row].entries[at].value, rows[top].entries[at].value)
-  claim if agree(rows, other, row, at + 1, equal) {
+  claim if first_entries_match(rows, other, row, at + 1, equal) {
     any first in 0..=other {
       is_fork(rows, top, at, first, equal)
         and equal(rows[row].entries[at].value, rows[first].entries[at].value)
@@ -108,10 +109,11 @@ proof fn agreeing_row_has_fork<T: Owned>(
 
   decreases other
 
-  if not agree(rows, other, row, at + 1, equal) { return }
-  if range_list(0, other).first_where(above => agree(rows, above, other, at + 1, equal))
+  if not first_entries_match(rows, other, row, at + 1, equal) { return }
+  if range_list(0, other)
+        .first_where(above => first_entries_match(rows, above, other, at + 1, equal))
       is some(above) {
-    agreeing_row_has_fork(rows, top, at, row, above, equal)
+    matching_row_has_fork(rows, top, at, row, above, equal)
   }
 }
 
