@@ -32,15 +32,11 @@ pub fn into_rows<T: Owned + Copy>(
   cells: [Cell<T>],
   equal: pure fn(T, T) -> Bool,
 ) -> List<List<Entry<T>>> fails PackError {
-  claim (fails :bad_dimensions) == not are_dimensions(rows, columns)
-  claim if fails :outside(at) { has_stray(cells, at, rows, columns) }
-  claim if fails :conflict(at) { has_conflict(cells, at, equal) }
-  claim if succeeds { result.size == rows }
-
   claim if succeeds {
-    every cell in cells { cell.is_inside(rows, columns) }
+    has_no_fault(rows, columns, cells, equal) and result.size == rows
   }
 
+  claim if fails fault { has_fault(rows, columns, cells, equal, fault) }
   claim if succeeds and is_consistent(equal) {
     every cell in cells { has_value(result[cell.row], cell.column, cell.value, equal) }
   }
@@ -195,19 +191,52 @@ pub spec fn is_listed<T: Owned>(cells: [Cell<T>], row: Int, column: Int) -> Bool
   any cell in cells { cell.is_at(row, column) }
 }
 
-pub spec fn are_dimensions(rows: Int, columns: Int) -> Bool {
+// Whether the dimensions are allowed, each cell is inside them, and no two cells conflict.
+pub spec fn has_no_fault<T: Owned>(
+  rows: Int,
+  columns: Int,
+  cells: [Cell<T>],
+  equal: pure fn(T, T) -> Bool,
+) -> Bool {
+  are_dimensions(rows, columns)
+    and (every cell in cells { cell.is_inside(rows, columns) })
+    and if is_consistent(equal) {
+      every a in cells {
+        every b in cells {
+          if b.is_at(a.row, a.column) { stands_for(a.value, b.value, equal) }
+        }
+      }
+    }
+}
+
+// Whether the table really has this fault. Bad dimensions come before any other.
+pub spec fn has_fault<T: Owned>(
+  rows: Int,
+  columns: Int,
+  cells: [Cell<T>],
+  equal: pure fn(T, T) -> Bool,
+  fault: PackError,
+) -> Bool {
+  match fault {
+    :bad_dimensions => not are_dimensions(rows, columns)
+    :outside(at) => are_dimensions(rows, columns) and has_stray(cells, at, rows, columns)
+    :conflict(at) => are_dimensions(rows, columns) and has_conflict(cells, at, equal)
+  }
+}
+
+spec fn are_dimensions(rows: Int, columns: Int) -> Bool {
   0 <= rows <= 1 << 31 and 0 <= columns <= 1 << 56
 }
 
 // Whether one of the cells is at this position, and that's outside the table.
-pub spec fn has_stray<T: Owned>(cells: [Cell<T>], at: Position, rows: Int, columns: Int) -> Bool {
+spec fn has_stray<T: Owned>(cells: [Cell<T>], at: Position, rows: Int, columns: Int) -> Bool {
   any cell in cells {
     cell.is_at(at.row, at.column) and not cell.is_inside(rows, columns)
   }
 }
 
 // Whether two of the cells give this position values that aren't equal.
-pub spec fn has_conflict<T: Owned>(
+spec fn has_conflict<T: Owned>(
   cells: [Cell<T>],
   at: Position,
   equal: pure fn(T, T) -> Bool,

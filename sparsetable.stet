@@ -11,9 +11,7 @@ pub module
 import ./changing
 import ./compact
 import ./defaults { is_commonest }
-import ./input {
-  are_dimensions, has_conflict, has_stray, is_consistent, is_equivalence, is_listed, stands_for,
-}
+import ./input { has_fault, has_no_fault, is_consistent, is_equivalence, is_listed, stands_for }
 import ./packed
 import ./placement { can_move_left, cells_of }
 import ./sets
@@ -93,23 +91,9 @@ pub fn pack<T: Owned + Copy>(
     }
   }
 
-  // No conflict is settled silently.
-  claim if succeeds and is_consistent(equal) {
-    every a in cells {
-      every b in cells {
-        if b.is_at(a.row, a.column) { stands_for(a.value, b.value, equal) }
-      }
-    }
-  }
-
   // It reports each fault, and only fails for one that's really there.
-  claim if succeeds {
-    every cell in cells { cell.is_inside(rows, columns) }
-  }
-
-  claim (fails :bad_dimensions) == not are_dimensions(rows, columns)
-  claim if fails :outside(at) { has_stray(cells, at, rows, columns) }
-  claim if fails :conflict(at) { has_conflict(cells, at, equal) }
+  claim if succeeds { has_no_fault(rows, columns, cells, equal) }
+  claim if fails fault { has_fault(rows, columns, cells, equal, fault) }
 
   listed_rows = input.into_rows(rows, columns, cells, equal)
   reduced = defaults.with_defaults(listed_rows, columns, blank, equal)
@@ -198,21 +182,8 @@ pub fn pack_compact<T: Owned + Copy>(
   }
 
   // It reports each fault, and only fails for one that's really there.
-  claim if succeeds and is_consistent(equal) {
-    every a in cells {
-      every b in cells {
-        if b.is_at(a.row, a.column) { stands_for(a.value, b.value, equal) }
-      }
-    }
-  }
-
-  claim if succeeds {
-    every cell in cells { cell.is_inside(rows, columns) }
-  }
-
-  claim (fails :bad_dimensions) == not are_dimensions(rows, columns)
-  claim if fails :outside(at) { has_stray(cells, at, rows, columns) }
-  claim if fails :conflict(at) { has_conflict(cells, at, equal) }
+  claim if succeeds { has_no_fault(rows, columns, cells, equal) }
+  claim if fails fault { has_fault(rows, columns, cells, equal, fault) }
 
   listed_rows = input.into_rows(rows, columns, cells, equal)
   reduced = listed_rows.map(listed => {
