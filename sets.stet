@@ -9,7 +9,8 @@ import ./like_rows { topmost_alike }
 import ./packed { max_rows, no_owner }
 import ./placement
 import ./sharing {
-  entries_match, has_entries, is_fully_shared, slots_match_as_entries_do, share_slots, slots_match,
+  entries_match, has_entries, has_no_stray_slot, is_fully_shared, slots_match_as_entries_do,
+  share_slots, slots_match,
 }
 
 // Gives the rows that are alike one set of slots, which has the values of the topmost.
@@ -48,15 +49,11 @@ internal fn lay_out_shared<T: Owned + Copy>(
 
   claim if is_equivalence(equal) and has_only_entries { is_fully_shared(result, equal) }
 
-  claim every slot, set in result.slot_sets {
-    set == no_owner
-      or (0 <= set < old rows.size
-        and result.row_sets[set] == set
-        and any entry in (old rows)[set].entries {
-          entry.column == slot - result.offsets[set] and identical(entry.value, result.values[slot])
-        })
+  claim every at, set in result.row_sets {
+    if set == at { has_entries(result, at, (old rows)[at].entries) }
   }
 
+  claim has_no_stray_slot(result)
   claim result.values.size <= old rows.size * columns and result.slot_sets.last() != no_owner
 
   tops = topmost_alike(rows, equal)
@@ -88,15 +85,7 @@ internal fn lay_out_sets<T: Owned + Copy>(
     }
   }
 
-  claim every slot, set in result.slot_sets {
-    set == no_owner
-      or (0 <= set < old rows.size
-        and result.row_sets[set] == set
-        and any entry in (old rows)[set].entries {
-          entry.column == slot - result.offsets[set] and identical(entry.value, result.values[slot])
-        })
-  }
-
+  claim has_no_stray_slot(result)
   claim result.values.size <= old rows.size * columns and result.slot_sets.last() != no_owner
 
   // A row that shares another's slots is placed as an empty one, and then takes that one's offset.

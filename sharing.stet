@@ -7,6 +7,7 @@ part proofs/sharing
 
 import ./compact { CompactTable }
 import ./input { Entry, has_column, is_ordered }
+import ./packed { no_owner }
 
 // Whether two rows' entries are in the same columns, and have equal values.
 pub spec fn entries_match<T: Owned>(
@@ -64,6 +65,16 @@ pub spec fn share_slots<T: Owned>(compact: CompactTable<T>, a: Int, b: Int) -> B
     and 0 <= b < compact.rows()
     and compact.row_sets[a] == compact.row_sets[b]
     and compact.offsets[a] == compact.offsets[b]
+}
+
+// Whether each slot that's used belongs to a set, and holds a cell of the row that numbers the set.
+pub spec fn has_no_stray_slot<T: Owned>(compact: CompactTable<T>) -> Bool {
+  every slot, set in compact.slot_sets {
+    set == no_owner
+      or (0 <= set < compact.rows()
+        and compact.row_sets[set] == set
+        and 0 <= slot - compact.offsets[set] < compact.columns)
+  }
 }
 
 // Whether slots are only spent on entries, which are the cells that don't read as the default.

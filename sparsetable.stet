@@ -15,7 +15,7 @@ import ./input { has_fault, has_no_fault, is_consistent, is_equivalence, is_list
 import ./packed
 import ./placement { can_move_left, cells_of }
 import ./sets
-import ./sharing { has_slot, slots_match, is_fully_shared, share_slots }
+import ./sharing { has_no_stray_slot, has_slot, slots_match, is_fully_shared, share_slots }
 
 pub type Cell<T: Owned> = input.Cell<T>
 pub type Table<T: Owned> = packed.Table<T>
@@ -167,16 +167,7 @@ pub fn pack_compact<T: Owned + Copy>(
 
   // Rows with the same entries have one set, and a slot is only spent on an entry of a set.
   claim if succeeds and is_equivalence(equal) { is_fully_shared(result, equal) }
-  claim if succeeds and is_equivalence(equal) {
-    every slot, set in result.slot_sets {
-      set == no_owner
-        or (0 <= set < rows
-          and result.row_sets[set] == set
-          and 0 <= slot - result.offsets[set] < columns
-          and not equal(result.values[slot], result.defaults[set]))
-    }
-  }
-
+  claim if succeeds { has_no_stray_slot(result) }
   claim if succeeds {
     result.values.size <= rows * columns and result.slot_sets.last() != no_owner
   }
@@ -285,15 +276,7 @@ pub fn change_cell<T: Owned + Copy>(
     every at, set in compact_table.row_sets { set <= at and share_slots(compact_table, at, set) }
   }
 
-  claim if succeeds and not was_equal {
-    every slot, set in compact_table.slot_sets {
-      set == no_owner
-        or (0 <= set < before.rows()
-          and compact_table.row_sets[set] == set
-          and 0 <= slot - compact_table.offsets[set] < before.columns)
-    }
-  }
-
+  claim if succeeds and not was_equal { has_no_stray_slot(compact_table) }
   claim if succeeds and not was_equal {
     has_slot(compact_table, row, column) == not equal(value, before.defaults[row])
   }
