@@ -1,21 +1,58 @@
-// Changes a cell of a compact table, by turning the table back into rows and placing those again.
-//
-// Unpacking finds just what lookups would, and trusts nothing else about the arrays, which may be
-// damaged or written by hand. It never compares values.
+// Changes a cell of a compact table. Its row may have to leave a set or join one, so the slots
+// can't just be written over. The table is turned back into rows, and those are placed again.
 
 part proofs/changing
 
 import ./compact { CompactTable }
 import ./defaults { Row }
-import ./input { Entry, has_column, is_equivalence, is_ordered }
-import ./packed { Offset, max_rows }
+import ./input { Entry, has_column, is_equivalence, is_ordered, stands_for }
+import ./packed { Offset, max_rows, no_owner }
+import ./sets { lay_out_sets }
 import ./sharing {
-  has_entries, has_no_slot_for_default, has_slot, entries_match, slots_match, is_fully_shared,
-  share_slots,
+  entries_match, has_entries, has_no_slot_for_default, has_no_stray_slot, has_slot, is_fully_shared,
+  share_slots, slots_match, slots_match_as_entries_do,
+}
+
+// Returns the table with a new value in one cell. The arrays may be damaged or written by hand, so
+// unpacking finds just what lookups would. It never compares values, so no other row can change.
+internal fn with_cell<T: Owned + Copy>(
+  compact: CompactTable<T>,
+  row: Size,
+  column: Size,
+  value: T,
+  blank: T,
+  equal: pure fn(T, T) -> Bool,
+) -> CompactTable<T> {
+  require row < compact.rows() <= max_rows, column < compact.columns
+  claim never panics
+  claim result.columns == compact.columns and identical(result.defaults, compact.defaults)
+  claim others_keep_slots(compact, result, row) and others_still_share(compact, result, row)
+  claim row_reads_as_changed(compact, result, row, column, value, equal)
+  claim has_slot(result, row, column) == not equal(value, compact.defaults[row])
+  claim if is_equivalence(equal) { has_joined_any_like_row(result, row, equal) }
+  claim if is_equivalence(equal) and is_fully_shared(compact, equal) {
+    is_fully_shared(result, equal)
+  }
+
+  claim every at, set in result.row_sets { set <= at and share_slots(result, at, set) }
+  claim has_no_stray_slot(result)
+  claim result.values.size <= compact.rows() * compact.columns
+    and result.slot_sets.last() != no_owner
+
+  var tops = tops_of(compact, row)
+  var rows = rows_of(compact, tops)
+  put(edit rows[row], column, value, equal)
+  join_alike(edit rows, edit tops, row, equal)
+  spec joined = rows
+  changed = lay_out_sets(rows, tops, compact.columns, blank)
+
+  proof joining_shows_in_slots(changed, joined, tops, row, equal)
+  proof stays_fully_shared(compact, changed, row, equal)
+  changed
 }
 
 // Returns, for each row, the topmost one that uses the same slots. Row `apart` is left by itself.
-internal fn tops_of<T: Owned>(compact: CompactTable<T>, apart: Size) -> List<Size> {
+fn tops_of<T: Owned>(compact: CompactTable<T>, apart: Size) -> List<Size> {
   require compact.rows() <= max_rows
   claim never panics
   claim result.size == compact.rows()
@@ -54,7 +91,7 @@ internal fn tops_of<T: Owned>(compact: CompactTable<T>, apart: Size) -> List<Siz
 
 // Returns each row's default. Only a row that's its own top is given its entries, so those that
 // many rows share are copied once.
-internal fn rows_of<T: Owned + Copy>(compact: CompactTable<T>, tops: [Size]) -> List<Row<T>> {
+fn rows_of<T: Owned + Copy>(compact: CompactTable<T>, tops: [Size]) -> List<Row<T>> {
   require tops.size == compact.rows()
   claim never panics
   claim result.size == compact.rows()
@@ -111,12 +148,7 @@ fn row_of<T: Owned + Copy>(compact: CompactTable<T>, row: Size, slots: [Size]) -
 }
 
 // Gives a column a new value, which only has an entry if it isn't equal to the default.
-internal fn put<T: Owned + Copy>(
-  edit row: Row<T>,
-  column: Size,
-  value: T,
-  equal: pure fn(T, T) -> Bool,
-) {
+fn put<T: Owned + Copy>(edit row: Row<T>, column: Size, value: T, equal: pure fn(T, T) -> Bool) {
   proved require is_ordered(row.entries)
   claim never panics
   claim is_ordered(row.entries) and identical(row.default, (old row).default)
@@ -141,7 +173,7 @@ internal fn put<T: Owned + Copy>(
 
 // Has a row that's in a set by itself join the topmost other row that has equal entries, if there
 // is one. That row supplies the values, wherever it is, so that no other row's cells change.
-internal fn join_alike<T: Owned + Copy>(
+fn join_alike<T: Owned + Copy>(
   edit rows: List<Row<T>>,
   edit tops: List<Size>,
   row: Size,
@@ -209,25 +241,72 @@ spec fn are_slots_of(slot_sets: [i32], set: i32, slots: [Size]) -> Bool {
 }
 
 // Whether each row's top is the topmost row that has that top.
-pub spec fn are_tops(tops: [Size]) -> Bool {
+spec fn are_tops(tops: [Size]) -> Bool {
   every row, top in tops { top <= row and tops[top] == top }
 }
 
-// Whether a row has slots for the same columns in both tables, with the very same values.
-pub spec fn keeps_slots<T: Owned>(
+// Whether the cell reads as the value, and the rest of its row as it did, or as equal values.
+pub spec fn row_reads_as_changed<T: Owned>(
+  before: CompactTable<T>,
+  after: CompactTable<T>,
+  row: Int,
+  column: Int,
+  value: T,
+  equal: pure fn(T, T) -> Bool,
+) -> Bool {
+  (after.get(row, column) is some(found) and stands_for(found, value, equal))
+    and every other in 0..before.columns {
+      other == column
+        or (before.get(row, other) is some(was)
+          and after.get(row, other) is some(now)
+          and stands_for(now, was, equal))
+    }
+}
+
+// Whether each row but this one has slots for the same columns in both tables, with the very same
+// values.
+spec fn others_keep_slots<T: Owned>(
   before: CompactTable<T>,
   after: CompactTable<T>,
   row: Int,
 ) -> Bool {
-  every column in 0..before.columns {
-    if has_slot(before, row, column) {
-      has_slot(after, row, column)
-        and identical(
-          before.values[before.offsets[row] + column],
-          after.values[after.offsets[row] + column],
-        )
-    } else {
-      not has_slot(after, row, column)
+  every other in 0..before.rows() {
+    other == row or every column in 0..before.columns {
+      if has_slot(before, other, column) {
+        has_slot(after, other, column)
+          and identical(
+            before.values[before.offsets[other] + column],
+            after.values[after.offsets[other] + column],
+          )
+      } else {
+        not has_slot(after, other, column)
+      }
+    }
+  }
+}
+
+// Whether any two rows that shared their slots still do, leaving this one aside.
+pub spec fn others_still_share<T: Owned>(
+  before: CompactTable<T>,
+  after: CompactTable<T>,
+  row: Int,
+) -> Bool {
+  every a in 0..before.rows() {
+    every b in 0..before.rows() {
+      if a != row and b != row and share_slots(before, a, b) { share_slots(after, a, b) }
+    }
+  }
+}
+
+// Whether, for each other row that's like this one, it shares with that row or with one above it.
+pub spec fn has_joined_any_like_row<T: Owned>(
+  compact: CompactTable<T>,
+  row: Int,
+  equal: pure fn(T, T) -> Bool,
+) -> Bool {
+  every alike in 0..compact.rows() {
+    if alike != row and slots_match(compact, row, alike, equal) {
+      any other in 0..=alike { other != row and share_slots(compact, row, other) }
     }
   }
 }

@@ -8,14 +8,14 @@
 
 pub module
 
-import ./changing
+import ./changing { has_joined_any_like_row, others_still_share, row_reads_as_changed }
 import ./compact
 import ./defaults { is_commonest }
 import ./input { has_fault, has_no_fault, is_consistent, is_equivalence, is_listed, stands_for }
 import ./packed
 import ./placement { can_move_left, cells_of }
 import ./sets
-import ./sharing { has_no_stray_slot, has_slot, slots_match, is_fully_shared, share_slots }
+import ./sharing { has_no_stray_slot, has_slot, is_fully_shared, share_slots }
 
 pub type Cell<T: Owned> = input.Cell<T>
 pub type Table<T: Owned> = packed.Table<T>
@@ -234,16 +234,7 @@ pub fn change_cell<T: Owned + Copy>(
 
   // The cell reads as the new value, and the rest of its row as it did, or as equal values.
   claim if succeeds {
-    compact_table.get(row, column) is some(found) and stands_for(found, value, equal)
-  }
-
-  claim if succeeds {
-    every other_column in 0..before.columns {
-      other_column == column
-        or (before.get(row, other_column) is some(was)
-          and compact_table.get(row, other_column) is some(found)
-          and stands_for(found, was, equal))
-    }
+    row_reads_as_changed(before, compact_table, row, column, value, equal)
   }
 
   // A change that's refused or isn't needed leaves the arrays alone.
@@ -251,18 +242,9 @@ pub fn change_cell<T: Owned + Copy>(
 
   // Other rows that shared still do. If any has the changed row's entries, that row shares with it,
   // or with one above it.
-  claim every a in 0..before.rows() {
-    every b in 0..before.rows() {
-      if a != row and b != row and share_slots(before, a, b) { share_slots(compact_table, a, b) }
-    }
-  }
-
+  claim others_still_share(before, compact_table, row)
   claim if succeeds and not was_equal and is_equivalence(equal) {
-    every alike in 0..before.rows() {
-      if alike != row and slots_match(compact_table, row, alike, equal) {
-        any other in 0..=alike { other != row and share_slots(compact_table, row, other) }
-      }
-    }
+    has_joined_any_like_row(compact_table, row, equal)
   }
 
   // What `pack_compact` claims of sharing stays true, as long as the test is the same.
@@ -297,42 +279,5 @@ pub fn change_cell<T: Owned + Copy>(
   current = compact_table.get(row, column) else fail :outside(Position { row, column })
   if equal(value, current) { return }
 
-  // The row may have to leave a set or join one, so its slots can't just be written over.
-  var tops = changing.tops_of(compact_table, row)
-  var rows = changing.rows_of(compact_table, tops)
-  changing.put(edit rows[row], column, value, equal)
-  spec own = rows[row].entries
-  prove every at, top in tops {
-    at == row or sharing.has_entries(before, at, rows[top].entries)
-  }
-
-  changing.join_alike(edit rows, edit tops, row, equal)
-  spec joined = rows
-  compact_table = sets.lay_out_sets(rows, tops, compact_table.columns, blank)
-  prove every at, top in tops { sharing.has_entries(compact_table, at, joined[top].entries) }
-  prove every at in 0..before.rows() {
-    at == row or changing.keeps_slots(before, compact_table, at)
-  }
-
-  prove every alike in 0..before.rows() {
-    if alike != row and is_equivalence(equal) and slots_match(compact_table, row, alike, equal) {
-      any other in 0..=alike { other != row and share_slots(compact_table, row, other) }
-    }
-  } by {
-    sharing.slots_match_as_entries_do(
-      compact_table,
-      row,
-      alike,
-      joined[tops[row]].entries,
-      joined[tops[alike]].entries,
-      equal,
-    )
-    prove sharing.entries_match(own, joined[tops[alike]].entries, equal)
-  }
-
-  prove if is_equivalence(equal) and is_fully_shared(before, equal) {
-    is_fully_shared(compact_table, equal)
-  } by {
-    changing.stays_fully_shared(before, compact_table, row, equal)
-  }
+  compact_table = changing.with_cell(compact_table, row, column, value, blank, equal)
 }
