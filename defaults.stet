@@ -125,90 +125,117 @@ internal fn with_compact_default<T: Owned + Copy>(
   }
 
   // Neither the blank nor any listed value would leave fewer entries.
-  spec is_lawful = is_equivalence(equal) and agrees_on_equals(may_spread, equal)
-  claim if is_lawful {
+  claim if are_lawful(equal, may_spread) {
     result.entries.size <= entries_left(listed, columns, blank, blank, equal, may_spread)
       and every entry in listed {
         result.entries.size <= entries_left(listed, columns, entry.value, blank, equal, may_spread)
       }
   }
 
-  // The blank and the values that may spread all cover the unlisted cells, so the best of them is
-  // the one that's listed most.
   non_blank = listed.filter(entry => not equal(entry.value, blank))
-  spreading = non_blank.filter(entry => may_spread(entry.value))
-  (default, first_column) = match commonest(spreading, listed.size - non_blank.size, equal) {
-    some(at) => (spreading[at].value, Int(spreading[at].column))
-    none => (blank, -1)
+  proof count_non_blanks(listed, blank, equal)
+
+  covering = best_covering(listed, non_blank, blank, equal, may_spread)
+  fixed = best_fixed(non_blank, columns, covering.row.entries.size, blank, equal, may_spread)
+    else return covering.row
+
+  if fixed.beats(covering) { fixed.row } else { covering.row }
+}
+
+// A row under one choice of default. The column is the first that lists it, or none for the blank.
+type Candidate<T: Owned> { row: Row<T>, first_column: Size? }
+
+// Fewer entries win. The blank wins a tie, and otherwise the value that's listed furthest left
+// does.
+fn Candidate.beats(self, other: Candidate<T>) -> Bool {
+  if @row.entries.size != other.row.entries.size {
+    return @row.entries.size < other.row.entries.size
   }
 
-  covering = Row { default, entries: listed.filter(entry => not equal(entry.value, default)) }
+  other_column = other.first_column else return false
+  column = @first_column else return true
+  column < other_column
+}
 
-  // These steps show that filtering changed no count, so no such value leaves fewer entries.
-  prove if is_lawful {
-    covering.entries.size == listed.size - entries_with(listed, covering.default, equal)
-  } by {
-    count_others(listed, covering.default, equal)
+// Chooses among the blank and the values that may spread. They all cover the unlisted cells, so the
+// best is the one that's listed most.
+fn best_covering<T: Owned + Copy>(
+  listed: [Entry<T>],
+  non_blank: [Entry<T>],
+  blank: T,
+  equal: pure fn(T, T) -> Bool,
+  may_spread: pure fn(T) -> Bool,
+) -> Candidate<T> {
+  proved require identical(non_blank, listed.filter(entry => not equal(entry.value, blank)))
+  claim identical(result.row.default, blank) or any entry in non_blank {
+    may_spread(entry.value) and identical(entry.value, result.row.default)
   }
 
-  prove if is_lawful {
-    non_blank.size == listed.size - entries_with(listed, blank, equal)
-  } by {
-    count_others(listed, blank, equal)
-  }
-
-  prove every entry in listed {
-    if is_lawful {
-      if equal(entry.value, blank) {
-        entries_with(listed, entry.value, equal) == entries_with(listed, blank, equal)
-      } else {
-        entries_with(listed, entry.value, equal) == entries_with(non_blank, entry.value, equal)
+  claim identical(
+    result.row.entries,
+    listed.filter(entry => not equal(entry.value, result.row.default)),
+  )
+  claim if are_lawful(equal, may_spread) {
+    result.row.entries.size <= non_blank.size and every entry in non_blank {
+      if may_spread(entry.value) {
+        result.row.entries.size <= listed.size - entries_with(non_blank, entry.value, equal)
       }
     }
-  } by {
-    counts_agree(listed, entry.value, blank, equal)
-    count_filtered(listed, each => not equal(each.value, blank), entry.value, equal)
   }
 
-  prove every entry in spreading {
-    if is_lawful {
-      entries_with(spreading, entry.value, equal) == entries_with(listed, entry.value, equal)
+  spreading = non_blank.filter(entry => may_spread(entry.value))
+  blanks = listed.size - non_blank.size
+  winner = commonest(spreading, blanks, equal)
+  default = if winner is some(at) { spreading[at].value } else { blank }
+  entries = listed.filter(entry => not equal(entry.value, default))
+  proof count_non_blanks(listed, blank, equal)
+  proof count_by_spreading(non_blank, equal, may_spread)
+  proof count_others(listed, default, equal)
+  Candidate { row: Row { default, entries }, first_column: winner.map(at => spreading[at].column) }
+}
+
+// Chooses among the values that can't spread, which only cover the cells that list them. Returns
+// none if each would leave more than `most_entries`.
+fn best_fixed<T: Owned + Copy>(
+  non_blank: [Entry<T>],
+  columns: Size,
+  most_entries: Size,
+  blank: T,
+  equal: pure fn(T, T) -> Bool,
+  may_spread: pure fn(T) -> Bool,
+) -> Candidate<T>? {
+  proved require is_ordered(non_blank), every entry in non_blank { entry.column < columns }
+  claim if result is some(Candidate { row, .. }) {
+    row.is_valid(columns)
+      and (every entry in row.entries { not equal(entry.value, row.default) })
+      and (any entry in non_blank {
+        not may_spread(entry.value) and identical(entry.value, row.default)
+      })
+      and (every entry in non_blank { row.has_cell(entry.column, entry.value, equal) })
+      and every column in 0..columns {
+        has_column(non_blank, column) or row.has_cell(column, blank, equal)
+      }
+  }
+
+  claim every entry in non_blank {
+    if are_lawful(equal, may_spread) and not may_spread(entry.value) {
+      columns - entries_with(non_blank, entry.value, equal)
+        >= if result is some(best) { best.row.entries.size } else { most_entries + 1 }
     }
-  } by {
-    count_filtered(non_blank, each => may_spread(each.value), entry.value, equal)
   }
 
-  prove if is_lawful { covering.entries.size <= non_blank.size }
-  prove every entry in listed {
-    if is_lawful and (may_spread(entry.value) or equal(entry.value, blank)) {
-      covering.entries.size <= listed.size - entries_with(listed, entry.value, equal)
-    }
-  }
-
-  // Any other value has to be listed in as many cells as that one covers. At least half of the row
-  // is then listed, so it's cheap to write it out.
   fixed = non_blank.filter(entry => not may_spread(entry.value))
-  prove every entry in fixed {
-    if is_lawful {
-      entries_with(fixed, entry.value, equal) == entries_with(listed, entry.value, equal)
-    }
-  } by {
-    count_filtered(non_blank, each => not may_spread(each.value), entry.value, equal)
-  }
+  proof count_by_spreading(non_blank, equal, may_spread)
 
-  at = commonest(fixed, columns - covering.entries.size - 1, equal) else return covering
+  // A value that only ties may still win, so it's one that leaves an entry more that has to be
+  // beaten.
+  too_few_cells = columns - (most_entries + 1)
+  winner = fixed[try commonest(fixed, too_few_cells, equal)]
+
+  // At least half of the row is listed, so it's cheap to write it out.
   cells = written_out(non_blank, columns, blank)
-  rival = all_but(cells, fixed[at].value, equal)
-  prove if is_lawful {
-    rival.entries.size == columns - entries_with(fixed, fixed[at].value, equal)
-  } by {
-    count_cells(cells, non_blank, blank, fixed[at].value, equal)
-  }
-
-  is_better = rival.entries.size < covering.entries.size
-    or (rival.entries.size == covering.entries.size and fixed[at].column < first_column)
-
-  if is_better { rival } else { covering }
+  proof count_cells(cells, non_blank, blank, winner.value, equal)
+  Candidate { row: all_but(cells, winner.value, equal), first_column: winner.column }
 }
 
 fn written_out<T: Owned + Copy>(entries: [Entry<T>], columns: Size, blank: T) -> List<T> {
@@ -384,10 +411,11 @@ pub spec fn Row.has_best_default(self, columns: Int, equal: pure fn(T, T) -> Boo
   }
 }
 
-spec fn agrees_on_equals<T: Owned>(test: pure fn(T) -> Bool, equal: pure fn(T, T) -> Bool) -> Bool {
-  every a: T {
+// Whether `equal` is an equivalence, and `may_spread` agrees on equal values.
+spec fn are_lawful<T: Owned>(equal: pure fn(T, T) -> Bool, may_spread: pure fn(T) -> Bool) -> Bool {
+  is_equivalence(equal) and every a: T {
     every b: T {
-      if equal(a, b) { test(a) == test(b) }
+      if equal(a, b) { may_spread(a) == may_spread(b) }
     }
   }
 }

@@ -97,3 +97,49 @@ proof fn count_filtered<T: Owned>(
     entries_with(entries.filter(keep), value, equal) == entries_with(entries, value, equal)
   }
 }
+
+// Leaving the blanks out takes away just their count, and changes no other value's.
+proof fn count_non_blanks<T: Owned>(listed: [Entry<T>], blank: T, equal: pure fn(T, T) -> Bool) {
+  spec non_blank = listed.filter(entry => not equal(entry.value, blank))
+  claim non_blank.size == listed.size - entries_with(listed, blank, equal) by {
+    count_others(listed, blank, equal)
+  }
+
+  claim every entry in listed {
+    if is_equivalence(equal) {
+      if equal(entry.value, blank) {
+        entries_with(listed, entry.value, equal) == entries_with(listed, blank, equal)
+      } else {
+        entries_with(listed, entry.value, equal) == entries_with(non_blank, entry.value, equal)
+      }
+    }
+  } by {
+    counts_agree(listed, entry.value, blank, equal)
+    count_filtered(listed, each => not equal(each.value, blank), entry.value, equal)
+  }
+}
+
+// Parting the values that may spread from those that can't changes no value's count.
+proof fn count_by_spreading<T: Owned>(
+  entries: [Entry<T>],
+  equal: pure fn(T, T) -> Bool,
+  may_spread: pure fn(T) -> Bool,
+) {
+  spec spreading = entries.filter(entry => may_spread(entry.value))
+  spec fixed = entries.filter(entry => not may_spread(entry.value))
+  claim every entry in spreading {
+    if are_lawful(equal, may_spread) {
+      entries_with(spreading, entry.value, equal) == entries_with(entries, entry.value, equal)
+    }
+  } by {
+    count_filtered(entries, each => may_spread(each.value), entry.value, equal)
+  }
+
+  claim every entry in fixed {
+    if are_lawful(equal, may_spread) {
+      entries_with(fixed, entry.value, equal) == entries_with(entries, entry.value, equal)
+    }
+  } by {
+    count_filtered(entries, each => not may_spread(each.value), entry.value, equal)
+  }
+}
