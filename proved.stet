@@ -1,17 +1,15 @@
 // A generic function is proved for the types and equality tests that it's given. This file gives it
-// some, and is only here for those proofs.
+// some, and is only here for those proofs. Each caller is named for the function and then the type.
+// One that ends in `any_test` has the claims proved for every test, including `==`.
 
 import bytes
 import json
 import ./proofs/order  // Its lemmas are proved for Ints, under every test.
 import ./sparsetable { Cell, CompactTable, Table, change_cell, pack, pack_compact }
 
-pub fn pack_ints(rows: Int, columns: Int, cells: [Cell<Int>], blank: Int) -> Table<Int> {
-  pack(rows, columns, cells, blank, (a, b) => a == b)
-}
+// `pack`
 
-// This has the claims proved for every test, and not just for those that are written here.
-pub fn pack_ints_by(
+pub fn pack_ints_any_test(
   rows: Int,
   columns: Int,
   cells: [Cell<Int>],
@@ -21,12 +19,12 @@ pub fn pack_ints_by(
   pack(rows, columns, cells, blank, equal)
 }
 
-pub fn pack_floats(rows: Int, columns: Int, cells: [Cell<F64>], blank: F64) -> Table<F64> {
-  pack(rows, columns, cells, blank, (a, b) => a.bits() == b.bits())
-}
-
 pub fn pack_texts(rows: Int, columns: Int, cells: [Cell<Text>], blank: Text) -> Table<Text> {
   pack(rows, columns, cells, blank, (a, b) => a == b)
+}
+
+pub fn pack_floats(rows: Int, columns: Int, cells: [Cell<F64>], blank: F64) -> Table<F64> {
+  pack(rows, columns, cells, blank, (a, b) => a.bits() == b.bits())
 }
 
 // Stands for any type whose equality test ignores a part of each value.
@@ -36,25 +34,9 @@ pub fn pack_tagged(rows: Int, columns: Int, cells: [Cell<Tagged>], blank: Tagged
   pack(rows, columns, cells, blank, (a, b) => a.key == b.key)
 }
 
-// A table that's saved reads back as it was, in both formats. `identical` tells -0.0 from 0.0, and
-// calls one NaN the same as another.
-pub proof fn saved_tables_read_back(
-  ints: Table<Int>,
-  texts: Table<Text>,
-  floats: Table<F64>,
-  optionals: Table<Int?>,
-) {
-  claim identical(json.try_decode<Table<Int>>(json.encode(ints)), some(ints))
-  claim identical(bytes.try_decode<Table<Int>>(bytes.encode(ints)), some(ints))
-  claim identical(json.try_decode<Table<Text>>(json.encode(texts)), some(texts))
-  claim identical(bytes.try_decode<Table<Text>>(bytes.encode(texts)), some(texts))
-  claim identical(json.try_decode<Table<F64>>(json.encode(floats)), some(floats))
-  claim identical(bytes.try_decode<Table<F64>>(bytes.encode(floats)), some(floats))
-  claim identical(json.try_decode<Table<Int?>>(json.encode(optionals)), some(optionals))
-  claim identical(bytes.try_decode<Table<Int?>>(bytes.encode(optionals)), some(optionals))
-}
+// `pack_compact`
 
-pub fn pack_compact_ints_by(
+pub fn pack_compact_ints_any_test(
   rows: Int,
   columns: Int,
   cells: [Cell<Int>],
@@ -75,6 +57,60 @@ pub fn pack_compact_texts(
   pack_compact(rows, columns, cells, blank, (a, b) => a == b, may_spread)
 }
 
+// `change_cell`
+
+pub fn change_cell_ints_any_test(
+  edit compact: CompactTable<Int>,
+  row: Int,
+  column: Int,
+  value: Int,
+  blank: Int,
+  equal: pure fn(Int, Int) -> Bool,
+) {
+  change_cell(edit compact, row, column, value, blank, equal)
+}
+
+pub fn change_cell_texts(
+  edit compact: CompactTable<Text>,
+  row: Int,
+  column: Int,
+  value: Text,
+  blank: Text,
+) {
+  // The cell still reads as its new value once the table is saved and loaded, in both formats.
+  claim if succeeds {
+    json.try_decode<CompactTable<Text>>(json.encode(compact)) is some(loaded)
+      and loaded.get(row, column) == value
+  }
+
+  claim if succeeds {
+    bytes.try_decode<CompactTable<Text>>(bytes.encode(compact)) is some(loaded)
+      and loaded.get(row, column) == value
+  }
+
+  change_cell(edit compact, row, column, value, blank, (a, b) => a == b)
+}
+
+// Saving and loading
+
+// A table that's saved reads back as it was, in both formats. `identical` tells -0.0 from 0.0, and
+// calls one NaN the same as another.
+pub proof fn saved_tables_read_back(
+  ints: Table<Int>,
+  texts: Table<Text>,
+  floats: Table<F64>,
+  optionals: Table<Int?>,
+) {
+  claim identical(json.try_decode<Table<Int>>(json.encode(ints)), some(ints))
+  claim identical(bytes.try_decode<Table<Int>>(bytes.encode(ints)), some(ints))
+  claim identical(json.try_decode<Table<Text>>(json.encode(texts)), some(texts))
+  claim identical(bytes.try_decode<Table<Text>>(bytes.encode(texts)), some(texts))
+  claim identical(json.try_decode<Table<F64>>(json.encode(floats)), some(floats))
+  claim identical(bytes.try_decode<Table<F64>>(bytes.encode(floats)), some(floats))
+  claim identical(json.try_decode<Table<Int?>>(json.encode(optionals)), some(optionals))
+  claim identical(bytes.try_decode<Table<Int?>>(bytes.encode(optionals)), some(optionals))
+}
+
 pub proof fn saved_compact_tables_read_back(
   ints: CompactTable<Int>,
   texts: CompactTable<Text>,
@@ -89,36 +125,4 @@ pub proof fn saved_compact_tables_read_back(
   claim identical(bytes.try_decode<CompactTable<F64>>(bytes.encode(floats)), some(floats))
   claim identical(json.try_decode<CompactTable<Int?>>(json.encode(optionals)), some(optionals))
   claim identical(bytes.try_decode<CompactTable<Int?>>(bytes.encode(optionals)), some(optionals))
-}
-
-pub fn change_int_by(
-  edit compact: CompactTable<Int>,
-  row: Int,
-  column: Int,
-  value: Int,
-  blank: Int,
-  equal: pure fn(Int, Int) -> Bool,
-) {
-  change_cell(edit compact, row, column, value, blank, equal)
-}
-
-// A changed cell reads as its new value once the table is saved and loaded, in both formats.
-pub fn changed_text_reads_back(
-  edit compact: CompactTable<Text>,
-  row: Int,
-  column: Int,
-  value: Text,
-  blank: Text,
-) {
-  claim if succeeds {
-    json.try_decode<CompactTable<Text>>(json.encode(compact)) is some(loaded)
-      and loaded.get(row, column) == value
-  }
-
-  claim if succeeds {
-    bytes.try_decode<CompactTable<Text>>(bytes.encode(compact)) is some(loaded)
-      and loaded.get(row, column) == value
-  }
-
-  change_cell(edit compact, row, column, value, blank, (a, b) => a == b)
 }
