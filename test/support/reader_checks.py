@@ -1,4 +1,4 @@
-"""Checks README.md's reader against the tables that main.stet prints. Each check asks for its own."""
+"""Checks README.md's reader. Each check asks the program in reader.sh for its own tables."""
 
 import json
 import subprocess
@@ -8,7 +8,7 @@ import reader
 
 GETS = [reader.get, reader.get_compact]
 
-# What each of main.stet's choices should read as.
+# What each of that program's choices should read as.
 CHOICES = {
     "u8": [0, 7, 255],
     "i8": [0, -128, 127],
