@@ -188,7 +188,6 @@ fn best_covering<T: Owned + Copy>(
   winner = commonest(spreading, blanks, equal)
   default = if winner is some(at) { spreading[at].value } else { blank }
   entries = listed.filter(entry => not equal(entry.value, default))
-  proof count_non_blanks(listed, blank, equal)
   proof count_by_spreading(non_blank, equal, may_spread)
   proof count_others(listed, default, equal)
   Candidate { row: Row { default, entries }, first_column: winner.map(at => spreading[at].column) }

@@ -61,14 +61,6 @@ proof fn stays_fully_shared<T: Owned>(
   }
 
   if not (is_equivalence(equal) and is_fully_shared(before, equal)) { return }
-  prove has_no_slot_for_default(after, equal)
-  prove every a in 0..after.rows() {
-    every b in 0..after.rows() {
-      if a != row and b != row and slots_match(after, a, b, equal) { share_slots(after, a, b) }
-    }
-  } by {
-    prove slots_match(before, a, b, equal)
-  }
 
   prove every b in 0..after.rows() {
     if b != row and slots_match(after, row, b, equal) { share_slots(after, row, b) }

@@ -86,24 +86,10 @@ proof fn count_others<T: Owned>(entries: [Entry<T>], value: T, equal: pure fn(T,
     == entries.size - entries_with(entries, value, equal)
 }
 
-// A filter that keeps all of a value's entries doesn't change their count.
-proof fn count_filtered<T: Owned>(
-  entries: [Entry<T>],
-  keep: pure fn(Entry<T>) -> Bool,
-  value: T,
-  equal: pure fn(T, T) -> Bool,
-) {
-  claim if every entry in entries { keep(entry) or not equal(entry.value, value) } {
-    entries_with(entries.filter(keep), value, equal) == entries_with(entries, value, equal)
-  }
-}
-
 // Leaving the blanks out takes away just their count, and changes no other value's.
 proof fn count_non_blanks<T: Owned>(listed: [Entry<T>], blank: T, equal: pure fn(T, T) -> Bool) {
   spec non_blank = listed.filter(entry => not equal(entry.value, blank))
-  claim non_blank.size == listed.size - entries_with(listed, blank, equal) by {
-    count_others(listed, blank, equal)
-  }
+  claim non_blank.size == listed.size - entries_with(listed, blank, equal)
 
   claim every entry in listed {
     if is_equivalence(equal) {
@@ -113,9 +99,6 @@ proof fn count_non_blanks<T: Owned>(listed: [Entry<T>], blank: T, equal: pure fn
         entries_with(listed, entry.value, equal) == entries_with(non_blank, entry.value, equal)
       }
     }
-  } by {
-    counts_agree(listed, entry.value, blank, equal)
-    count_filtered(listed, each => not equal(each.value, blank), entry.value, equal)
   }
 }
 
@@ -131,15 +114,11 @@ proof fn count_by_spreading<T: Owned>(
     if are_lawful(equal, may_spread) {
       entries_with(spreading, entry.value, equal) == entries_with(entries, entry.value, equal)
     }
-  } by {
-    count_filtered(entries, each => may_spread(each.value), entry.value, equal)
   }
 
   claim every entry in fixed {
     if are_lawful(equal, may_spread) {
       entries_with(fixed, entry.value, equal) == entries_with(entries, entry.value, equal)
     }
-  } by {
-    count_filtered(entries, each => not may_spread(each.value), entry.value, equal)
   }
 }
