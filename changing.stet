@@ -13,8 +13,7 @@ import ./sharing {
   share_slots, slots_match, slots_match_as_entries_do,
 }
 
-// Returns the table with a new value in one cell. The arrays may be damaged or written by hand, so
-// unpacking finds just what lookups would. It never compares values, so no other row can change.
+// Returns the table with a new value in one cell.
 internal fn with_cell<T: Owned + Copy>(
   compact: CompactTable<T>,
   row: Size,
@@ -39,8 +38,11 @@ internal fn with_cell<T: Owned + Copy>(
   claim result.values.size <= compact.rows() * compact.columns
     and result.slot_sets.last() != no_owner
 
+  // The arrays may be damaged or written by hand, so unpacking finds just what lookups would. It
+  // never compares values, so no test can alter another row.
   var tops = tops_of(compact, row)
   var rows = rows_of(compact, tops)
+
   put(edit rows[row], column, value, equal)
   join_alike(edit rows, edit tops, row, equal)
   spec joined = rows

@@ -96,8 +96,7 @@ internal fn with_default<T: Owned + Copy>(
 }
 
 // Chooses a default for a row of a compact table, whose unlisted cells read as the default if that
-// may spread. It's the value that leaves the fewest entries. The blank wins a tie, and otherwise
-// the leftmost does.
+// may spread. It's the value that leaves the fewest entries, and `Candidate.beats` settles a tie.
 internal fn with_compact_default<T: Owned + Copy>(
   listed: [Entry<T>],
   columns: Size,
@@ -145,8 +144,7 @@ internal fn with_compact_default<T: Owned + Copy>(
 // A row under one choice of default. The column is the first that lists it, or none for the blank.
 type Candidate<T: Owned> { row: Row<T>, first_column: Size? }
 
-// Fewer entries win. The blank wins a tie, and otherwise the value that's listed furthest left
-// does.
+// Fewer entries win. A tie goes to the blank, or else to the value that's listed furthest left.
 fn Candidate.beats(self, other: Candidate<T>) -> Bool {
   if @row.entries.size != other.row.entries.size {
     return @row.entries.size < other.row.entries.size
@@ -158,7 +156,7 @@ fn Candidate.beats(self, other: Candidate<T>) -> Bool {
 }
 
 // Chooses among the blank and the values that may spread. They all cover the unlisted cells, so the
-// best is the one that's listed most.
+// best is the one that's listed most. A value has to outnumber the blanks, since they win a tie.
 fn best_covering<T: Owned + Copy>(
   listed: [Entry<T>],
   non_blank: [Entry<T>],
@@ -226,10 +224,9 @@ fn best_fixed<T: Owned + Copy>(
   fixed = non_blank.filter(entry => not may_spread(entry.value))
   proof count_by_spreading(non_blank, equal, may_spread)
 
-  // A value that only ties may still win, so it's one that leaves an entry more that has to be
-  // beaten.
-  too_few_cells = columns - (most_entries + 1)
-  winner = fixed[try commonest(fixed, too_few_cells, equal)]
+  // A value that only ties may still win by its column, so it just has to beat one cell fewer.
+  cells_to_tie = columns - most_entries
+  winner = fixed[try commonest(fixed, cells_to_tie - 1, equal)]
 
   // At least half of the row is listed, so it's cheap to write it out.
   cells = written_out(non_blank, columns, blank)

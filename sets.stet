@@ -9,8 +9,8 @@ import ./like_rows { topmost_alike }
 import ./packed { max_rows, no_owner }
 import ./placement
 import ./sharing {
-  entries_match, has_entries, has_no_stray_slot, is_fully_shared, slots_match_as_entries_do,
-  share_slots, slots_match,
+  entries_match, has_entries, has_no_stray_slot, is_fully_shared, share_slots, slots_match,
+  slots_match_as_entries_do,
 }
 
 // Gives the rows that are alike one set of slots, which has the values of the topmost.
