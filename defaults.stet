@@ -164,7 +164,6 @@ fn best_covering<T: Owned + Copy>(
   equal: pure fn(T, T) -> Bool,
   may_spread: pure fn(T) -> Bool,
 ) -> Candidate<T> {
-  proved require identical(non_blank, listed.filter(entry => not equal(entry.value, blank)))
   claim identical(result.row.default, blank) or any entry in non_blank {
     may_spread(entry.value) and identical(entry.value, result.row.default)
   }
@@ -173,7 +172,10 @@ fn best_covering<T: Owned + Copy>(
     result.row.entries,
     listed.filter(entry => not equal(entry.value, result.row.default)),
   )
-  claim if are_lawful(equal, may_spread) {
+
+  // As a `proved require`, this condition would stop an importer that says `must not panic`.
+  claim if are_lawful(equal, may_spread)
+      and identical(non_blank, listed.filter(entry => not equal(entry.value, blank))) {
     result.row.entries.size <= non_blank.size and every entry in non_blank {
       if may_spread(entry.value) {
         result.row.entries.size <= listed.size - entries_with(non_blank, entry.value, equal)
