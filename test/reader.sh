@@ -139,5 +139,5 @@ fn main() {
 STET
 
 stet build src/main.stet --dev -o print_tables
-readme_code 'The arrays' > reader.py
+readme_code 'Reading a table in another language' > reader.py
 PYTHONPATH=. python3 "$package/test/support/reader_checks.py" ./print_tables

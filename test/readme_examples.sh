@@ -3,7 +3,7 @@
 . test/support/common.sh
 enter_new_importer user
 
-set -- 'sparsetable' 'Compact tables' 'Changing a cell'
+set -- 'Packing a table and looking a cell up' 'Compact tables' 'Changing a cell' 'Saving a table'
 if [ "$(grep -c '^```stet$' "$package/README.md")" -ne $# ]; then
   echo "README.md has an example whose heading isn't listed here"
   exit 1

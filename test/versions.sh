@@ -1,11 +1,11 @@
 #!/bin/sh
-# Saves a table of items by the lines of README.md's first example, and loads it by them in a
+# Saves a table of items by the lines of README.md's example of saving, and loads it by them in a
 # program whose item has a second version. It does that for both kinds of table.
 . test/support/common.sh
 
 # Prints the example's lines that match a pattern, for items in this kind of table.
 documented() {
-  readme_code 'sparsetable' | sed -nE "s/Table<Text>/$kind<Item>/; /$1/p"
+  readme_code 'Saving a table' | sed -nE "s/Table<Text>/$kind<Item>/; /$1/p"
 }
 
 write_main() {
