@@ -211,8 +211,8 @@ These hold for both kinds of table:
 - Packing, a change and a lookup always end and never panic, if that's true of your tests and memory lasts.
 - Every listed cell reads as its value. `get` returns none just for a cell outside the table, even on damaged arrays.
 - Packing fails just for the three faults above, and the position that it reports really has that fault.
-- Reordering or repeating cells gives the very same arrays, unless one cell is given two different values that your test calls equal.
-- There are at most `rows * columns` slots, and the last is in use.
+- Reordering the cells, or repeating one exactly, gives the very same arrays, unless one cell is given two different values that your test calls equal.
+- Packing, or a change that alters the arrays, leaves at most `rows * columns` slots, and the last is in use.
 - A table that Stet saves as JSON or bytes reads back in Stet as it was.
 
 After `pack`, an unlisted cell reads as the blank, and listing it as the blank gives the same arrays. A row's default is its commonest value, and takes no slots. No row could move left into a gap, and an unused slot holds the blank.
