@@ -122,7 +122,17 @@ fn in_order<T: Owned + Copy>(
   entries.sort_by_int(entry => entry.column)
 
   var kept = List<Entry<T>>()
-  for entry in take entries {
+  spec sorted = entries
+  for at, entry in take entries {
+    // The prover can find these, but only by a long search, which an importer may have to repeat.
+    invariant is_ordered(kept) and every each in kept {
+      any done in sorted[..at] { identical(done, each) }
+    }
+
+    invariant if is_consistent(equal) {
+      every done in sorted[..at] { has_value(kept, done.column, done.value, equal) }
+    }
+
     if kept.last() is some(previous) and previous.column == entry.column {
       if not equal(previous.value, entry.value) {
         fail :conflict(Position { row, column: entry.column })

@@ -20,13 +20,10 @@ internal fn topmost_alike<T: Owned>(rows: [Row<T>], equal: pure fn(T, T) -> Bool
   claim result.size == rows.size
   claim every row, top in result { top <= row and have_same_columns(rows, top, row) }
   claim if is_equivalence(equal) {
-    every row, top in result {
-      entries_match(rows[top].entries, rows[row].entries, equal) and every above in 0..top {
-        not entries_match(rows[above].entries, rows[row].entries, equal)
-      }
-    }
+    every row, top in result { entries_match(rows[top].entries, rows[row].entries, equal) }
   }
 
+  // No top is below its row, so this also makes each the topmost of the rows that match.
   claim if is_equivalence(equal) {
     every a in 0..rows.size {
       every b in 0..rows.size {
@@ -55,6 +52,8 @@ internal fn topmost_alike<T: Owned>(rows: [Row<T>], equal: pure fn(T, T) -> Bool
     tops.push(if root == row { row } else { find_or_add(edit forks, rows, root, row, equal) })
   }
 
+  // Without this, the search for a proof is long, and an importer may have to repeat it.
+  proof like_rows_have_one_top(rows, tops, equal)
   tops
 }
 

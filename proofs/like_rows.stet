@@ -135,3 +135,23 @@ proof fn forks_once<T: Owned>(
     }
   }
 }
+
+// At the foot of the tree, rows match in all their entries.
+proof fn like_rows_have_one_top<T: Owned>(
+  rows: [Row<T>],
+  tops: [Size],
+  equal: pure fn(T, T) -> Bool,
+) {
+  require tops.size == rows.size, every row, top in tops { top <= row }
+  require if is_equivalence(equal) {
+    every row, top in tops { is_top_for(rows, top, row, rows[row].entries.size, equal) }
+  }
+
+  claim if is_equivalence(equal) {
+    every a in 0..rows.size {
+      every b in 0..rows.size {
+        if entries_match(rows[a].entries, rows[b].entries, equal) { tops[a] == tops[b] }
+      }
+    }
+  }
+}
